@@ -1,0 +1,70 @@
+// The language that both the secret and the visitor's guesses are phrased in.
+import ./features { Feature }
+import ./words { Word }
+
+// A clause asks for a word to have a feature, or to lack it.
+pub data Clause { feature: Feature, is_wanted: Bool }
+
+pub type Rule = anything | nothing | just(Clause) | both(Clause, Clause) | either(Clause, Clause)
+
+pub fn has(feature: Feature) -> Clause { Clause { feature, is_wanted: true } }
+
+pub fn lacks(feature: Feature) -> Clause { Clause { feature, is_wanted: false } }
+
+pub fn Clause.holds_for(self, word: Word) -> Bool { @feature.is_in(word) == @is_wanted }
+
+pub fn Rule.allows(self, word: Word) -> Bool {
+  match self {
+    :anything => true
+    :nothing => false
+    :just(clause) => clause.holds_for(word)
+    :both(first, second) => first.holds_for(word) and second.holds_for(word)
+    :either(first, second) => first.holds_for(word) or second.holds_for(word)
+  }
+}
+
+// Two rules mean the same if no word tells them apart, however they're phrased.
+pub fn Rule.agrees_with(self, other: Rule) -> Bool {
+  claim result == every word: Word { @allows(word) == other.allows(word) }
+
+  Word.all.all(word => @allows(word) == other.allows(word))
+}
+
+pub const opposite_fuss = 1
+pub const and_fuss = 3
+pub const or_fuss = 4
+
+pub fn Clause.fuss(self) -> Int {
+  Int(@feature.fuss) + if @is_wanted { 0 } else { opposite_fuss }
+}
+
+// This is what "simplest" means: the less fuss, the simpler the rule.
+pub fn Rule.fuss(self) -> Int {
+  match self {
+    :anything | :nothing => 0
+    :just(clause) => clause.fuss()
+    :both(first, second) => first.fuss() + and_fuss + second.fuss()
+    :either(first, second) => first.fuss() + or_fuss + second.fuss()
+  }
+}
+
+pub fn Clause.phrase(self) -> Str {
+  if @is_wanted { @feature.phrase } else { @feature.opposite }
+}
+
+// The words that complete "A word is allowed …".
+pub fn Rule.phrase(self) -> Text {
+  match self {
+    :anything => "no matter what"
+    :nothing => "under no circumstances"
+    :just(clause) => "if {clause.phrase()}"
+    :both(first, second) => "if {first.phrase()} and {second.phrase()}"
+    :either(first, second) => "if {first.phrase()} or {second.phrase()}"
+  }
+}
+
+pub fn every_clause() -> List<Clause> {
+  claim every clause: Clause { result.has(clause) }
+
+  Feature.all.map(has) + Feature.all.map(lacks)
+}
