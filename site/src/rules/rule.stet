@@ -1,6 +1,6 @@
 // The language that both the secret and the visitor's guesses are phrased in.
 import ./features { Feature }
-import ./words { Word }
+import ./words { Word, every_word }
 
 // A clause asks for a word to have a feature, or to lack it.
 pub data Clause { feature: Feature, is_wanted: Bool }
@@ -21,6 +21,13 @@ pub fn Rule.allows(self, word: Word) -> Bool {
     :both(first, second) => first.holds_for(word) and second.holds_for(word)
     :either(first, second) => first.holds_for(word) or second.holds_for(word)
   }
+}
+
+// The words that one of the rules allows and the other forbids.
+pub fn Rule.differences_from(self, other: Rule) -> List<Word> {
+  claim every word: Word { result.has(word) == (@allows(word) != other.allows(word)) }
+
+  every_word().filter(word => @allows(word) != other.allows(word))
 }
 
 // Two rules mean the same if no word tells them apart, however they're phrased.

@@ -65,3 +65,9 @@ pub table Word | is_food: Bool | is_animal: Bool | is_small: Bool | is_noisy: Bo
   wig          | false         | false           | true           | false
   window       | false         | false           | false          | false
 }
+
+pub fn every_word() -> List<Word> {
+  claim every word: Word { result.has(word) }
+
+  Word.all
+}
