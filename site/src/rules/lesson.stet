@@ -3,7 +3,7 @@ import ./rule { Rule }
 import ./visitor { Example, fits, guess_from }
 import ./words { Word }
 
-pub const square_count = 10
+pub const square_count = 12
 
 pub type Lesson {
   pub readonly secret: Rule,
