@@ -3,8 +3,6 @@ import ./rule { Rule }
 import ./visitor { Example, fits, guess_from }
 import ./words { Word }
 
-pub const square_count = 12
-
 pub type Lesson {
   pub readonly secret: Rule,
   pub readonly examples: List<Example>,

@@ -1,0 +1,31 @@
+// The hopscotch squares, and the words that are chalked in them.
+import ./words { Word }
+
+pub const square_count = 12
+
+// The score is the number of words, so no word may take up two squares.
+pub type Court { pub readonly words: List<Word> }
+  claim @words.size <= square_count
+  claim every later in 0..@words.size {
+    every earlier in 0..later { @words[earlier] != @words[later] }
+  }
+
+pub fn Court.new() -> Court { Court { words: [] } }
+
+pub fn Court.is_full(self) -> Bool { @words.size == square_count }
+
+// Does nothing if the word is already there, or if no square is free.
+pub fn Court.chalk(edit self, word: Word) {
+  spec is_refused = old @words.has(word) or old @words.size == square_count
+  claim @words == if is_refused { old @words } else { old @words + [word] }
+
+  if not @words.has(word) and not @is_full() { @words.push(word) }
+}
+
+pub fn Court.rub_out(edit self, word: Word) {
+  claim every other: Word {
+    @words.has(other) == (other != word and old @words.has(other))
+  }
+
+  if @words.find(word) is some(at) { _ = @words.remove(at) }
+}

@@ -1,0 +1,25 @@
+.pavement {
+  display: grid;
+  grid-template:
+    "court secret notes" auto
+    "court words notes" 1fr
+    / 216px minmax(0, 1fr) 280px;
+  gap: 10px 28px;
+  box-sizing: border-box;
+  max-width: var(--page-width);
+  margin: 0 auto;
+  padding: 14px var(--gutter) 28px;
+}
+
+.secret { grid-area: secret }
+
+.secret h2 {
+  margin: 0;
+  color: var(--faint-chalk);
+  font-size: 12px;
+  letter-spacing: .1em;
+  text-transform: uppercase;
+}
+
+.secret p { margin: 0; font-size: 19px; line-height: 1.3 }
+.secret strong { color: var(--yellow-chalk) }

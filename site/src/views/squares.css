@@ -1,0 +1,49 @@
+.court { grid-area: court; display: flex; flex-direction: column; align-items: center; gap: 6px }
+
+ol {
+  display: grid;
+  grid-template: repeat(8, 47px) / repeat(4, 1fr);
+  width: 100%;
+  margin: 0;
+  padding: 0;
+  list-style: none;
+  outline: none;
+}
+
+li { position: relative; display: grid; grid-row: var(--row); min-width: 0; margin: 0 }
+.place-0 { grid-column: 2 / span 2 }
+.place-1 { grid-column: 1 / span 2 }
+.place-2 { grid-column: 3 / span 2 }
+
+.outline {
+  position: absolute;
+  inset: -2px;
+  width: calc(100% + 4px);
+  height: calc(100% + 4px);
+  overflow: visible;
+  fill: none;
+  stroke: var(--chalk);
+  stroke-width: 1.8;
+  stroke-linecap: round;
+  opacity: .6;
+  pointer-events: none;
+}
+
+.square-number { place-self: center; color: var(--faint-chalk); font-size: 20px; opacity: .7 }
+
+.example {
+  display: grid;
+  place-content: center;
+  justify-items: center;
+  gap: 1px;
+  padding: 0 8px;
+  border-radius: 2px;
+  color: var(--tone);
+  font-size: 16px;
+  background: color-mix(in srgb, var(--tone) 15%, transparent);
+  cursor: pointer;
+}
+
+.example :global(.mark) { font-size: 12px }
+.example:hover { background: color-mix(in srgb, var(--tone) 5%, transparent) }
+.example:hover :global(.chalk) { filter: blur(.7px); opacity: .7 }

@@ -1,0 +1,47 @@
+.word-box { grid-area: words; position: relative; display: grid; align-content: start; gap: 8px }
+
+h3 {
+  display: flex;
+  align-items: center;
+  gap: 6px;
+  margin: 0 0 4px;
+  color: var(--tone);
+  font-size: 14px;
+}
+
+.words { display: grid; grid-template-columns: repeat(auto-fill, minmax(78px, 1fr)); gap: 4px }
+
+.word {
+  position: relative;
+  display: grid;
+  place-items: center;
+  height: 32px;
+  padding: 0 5px;
+  border: 1.5px solid transparent;
+  border-radius: 7px;
+  color: color-mix(in srgb, var(--tone) 78%, var(--asphalt));
+  font-size: 13px;
+  background: rgb(0 0 0 / .14);
+  cursor: pointer;
+  transition: background-color 200ms, color 200ms;
+}
+
+.word.mistaken { color: var(--tone); background: color-mix(in srgb, var(--tone) 13%, transparent) }
+.word:hover { border-color: var(--tone) }
+.word[aria-pressed="true"] { color: var(--ink); background: var(--tone) }
+
+.dot { display: inline-block; width: 7px; height: 7px; border-radius: 50% }
+.dot.mistaken { background: var(--yellow-chalk) }
+.word .dot { position: absolute; top: -3px; right: -2px }
+
+.key {
+  position: absolute;
+  top: 0;
+  right: 0;
+  display: flex;
+  align-items: center;
+  gap: 6px;
+  margin: 0;
+  color: var(--faint-chalk);
+  font-size: 13px;
+}
