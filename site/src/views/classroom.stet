@@ -4,6 +4,7 @@ import ../rules/court { Court }
 import ../rules/lesson { Lesson }
 import ../rules/rule { Rule }
 import ../rules/words { Word }
+import ./scene { Scene }
 import ./squares { Squares }
 import ./word_box { WordBox }
 
@@ -22,7 +23,7 @@ pub view Classroom(secret: Rule) {
   }
 
   <main>
-    <p class="guess">"A word is allowed {@lesson.guess.phrase()}."</p>
+    <Scene lesson={@lesson}/>
     <div class="pavement">
       <section class="secret">
         <h2>"The secret rule"</h2>

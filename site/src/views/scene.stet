@@ -1,0 +1,42 @@
+// The street, where the visitor says what he thinks and then tries it out.
+import ../hopping { at_the_start, hops_through }
+import ../rules/lesson { Lesson }
+import ../rules/trial { trial_of }
+import ./figure { Mood }
+import ./lane { Lane }
+
+const time_to_think = 900ms
+
+pub view Scene(lesson: Lesson) {
+  var hop = at_the_start
+  var reached = 0
+  var mood = Mood.pondering
+  live steps = trial_of(lesson)
+
+  // The player needn't wait for him. If the examples change, he starts again at once.
+  task try_the_guess {
+    restart on lesson.examples
+
+    (@hop, @reached, @mood) = (at_the_start, 0, :pondering)
+    await sleep(time_to_think)
+    for next in hops_through(@steps) {
+      (@hop, @mood) = (next, :confident)
+      await sleep(next.time())
+      @reached = next.to
+      is_splash = @steps.get(next.to - 1) is some(step) and not step.is_allowed
+      if is_splash { @mood = :startled }
+      await sleep(if is_splash { 550ms } else { 120ms })
+    }
+
+    @mood = if lesson.is_learned() { :delighted } else { :sheepish }
+  }
+
+  <section class="scene" aria-label="The visitor">
+    <div class="stage">
+      <div class="street">
+        <Lane steps={@steps} hop={@hop} reached={@reached} mood={@mood}/>
+      </div>
+      <p class="guess">"A word is allowed {lesson.guess.phrase()}."</p>
+    </div>
+  </section>
+}

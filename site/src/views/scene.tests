@@ -1,0 +1,37 @@
+import test_tabs { BrowserTab, css, open_tab, wait }
+import ../helpers { chalk }
+
+with test_tabs
+
+fn test_squares(tab: BrowserTab) -> List<Text> {
+  List.filled_by(5, at => {
+    tab.attribute(css(".lane > :nth-child({at + 1}) .test-square"), "aria-label") else ""
+  })
+}
+
+test "he lands on what he could eat, and each square tells the truth once he's past it" {
+  tab = open_tab("/")
+  chalk(tab, "muffin sofa")
+  expect test_squares(tab) == ["balloon", "egg", "onion", "kitten", "giraffe"]
+  wait(1500ms)
+  expect test_squares(tab)
+    == ["balloon: allowed, missed me", "egg: allowed, hop", "onion", "kitten", "giraffe"]
+  wait(500ms)
+  expect test_squares(tab)[2] == "onion: forbidden, splosh"
+  expect tab.count(css(".mood-startled")) == 1 and tab.count(css(".puddle")) == 1
+  wait(2s)
+  expect test_squares(tab)[3..] == ["kitten: allowed, missed me", "giraffe: forbidden, skip"]
+  expect tab.count(css(".mood-sheepish")) == 1
+}
+
+test "a new word in mid-hop sends him back to the start" {
+  tab = open_tab("/")
+  chalk(tab, "attic bell igloo")
+  wait(2s)
+  expect tab.count(css(".passed")) > 0
+  chalk(tab, "ant")
+  expect tab.count(css(".passed")) == 0 and tab.count(css(".mood-pondering")) == 1
+  wait(6s)
+  expect tab.count(css(".passed.outcome-landed, .passed.outcome-leapt")) == 5
+  expect tab.count(css(".mood-delighted")) == 1
+}
