@@ -12,3 +12,42 @@
 }
 
 .street { position: relative; align-self: end }
+
+.bubble {
+  position: relative;
+  align-self: center;
+  margin: 10px 0;
+  padding: 14px 20px 10px;
+  border-radius: 22px;
+  color: var(--ink);
+  background: var(--paper);
+  box-shadow: 0 6px 24px rgb(0 0 0 / .3);
+  font-family: var(--font-visitor);
+  line-height: 1.25;
+}
+
+.bubble::before {
+  content: "";
+  position: absolute;
+  top: 50%;
+  left: -21px;
+  width: 22px;
+  height: 24px;
+  background: inherit;
+  clip-path: polygon(0 70%, 100% 0, 100% 100%);
+}
+
+.bubble p { margin: 0 }
+.greeting { font-size: 17px; font-style: italic }
+.bubble .lead-in { margin-top: 8px; color: #66607a; font-size: 15px }
+.guess { font-size: 22px; line-height: 1.15; animation: speak 400ms ease-out }
+.guess strong { color: #5b3fb8 }
+@keyframes speak { from { opacity: 0; translate: 0 6px } }
+
+.bubble .apology {
+  margin-top: 10px;
+  padding-top: 7px;
+  border-top: 1px dashed #c9bfa4;
+  color: #66607a;
+  font-size: 15px;
+}

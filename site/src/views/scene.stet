@@ -1,7 +1,8 @@
 // The street, where the visitor says what he thinks and then tries it out.
 import ../hopping { at_the_start, hops_through }
 import ../rules/lesson { Lesson }
-import ../rules/trial { trial_of }
+import ../rules/trial { Step, trial_of }
+import ../speech
 import ./figure { Mood }
 import ./lane { Lane }
 
@@ -36,7 +37,22 @@ pub view Scene(lesson: Lesson) {
       <div class="street">
         <Lane steps={@steps} hop={@hop} reached={@reached} mood={@mood}/>
       </div>
-      <p class="guess">"A word is allowed {lesson.guess.phrase()}."</p>
+      <Bubble lesson={lesson} steps={@steps} has_finished={@reached > @steps.size}/>
     </div>
   </section>
+}
+
+view Bubble(lesson: Lesson, steps: [Step], has_finished: Bool) {
+  <div class="bubble">
+    <div role="status">
+      <p class="greeting">{speech.greeting(lesson)}</p>
+      <p class="lead-in">{speech.lead_in(lesson)}</p>
+      <p class="guess" key={lesson.guess}>
+        "A word is allowed " <strong>{lesson.guess.phrase()}</strong> "."
+      </p>
+    </div>
+    <p class="apology">
+      if has_finished { {speech.apology(steps)} } else { "Allow me to try…" }
+    </p>
+  </div>
 }

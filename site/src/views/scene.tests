@@ -35,3 +35,13 @@ test "a new word in mid-hop sends him back to the start" {
   expect tab.count(css(".passed.outcome-landed, .passed.outcome-leapt")) == 5
   expect tab.count(css(".mood-delighted")) == 1
 }
+
+test "he remarks on the last word, and gives his score only at the finish" {
+  tab = open_tab("/")
+  expect tab.is_visible("Good evening! I'm new to this planet. May I play?")
+  chalk(tab, "muffin sofa")
+  expect tab.is_visible("A sofa, where you bank your small coins.")
+  expect tab.texts(css(".apology")) == ["Allow me to try…"]
+  wait(4s)
+  expect tab.texts(css(".apology")) == ["2 of 5 right. My apologies to KITTEN."]
+}
