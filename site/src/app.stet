@@ -1,4 +1,5 @@
 import widgets/toasts
+import widgets/tooltips
 import ./rules/rule { has, lacks }
 import ./views/chalk { Chalk }
 import ./views/classroom { Classroom }
@@ -10,5 +11,6 @@ view Page() {
     </header>
     <Classroom secret={:both(has(:double), lacks(:vowel_last))}/>
     <toasts.ToastList/>
+    <tooltips.Tooltips/>
   </div>
 }

@@ -23,3 +23,5 @@
 
 .secret p { margin: 0; font-size: 19px; line-height: 1.3 }
 .secret strong { color: var(--yellow-chalk) }
+
+aside { grid-area: notes; display: grid; align-content: start; gap: 12px }

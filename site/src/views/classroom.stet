@@ -2,8 +2,10 @@
 import widgets/toasts
 import ../rules/court { Court }
 import ../rules/lesson { Lesson }
+import ../rules/misunderstandings { misunderstandings_of, ruled_out_by_each }
 import ../rules/rule { Rule }
 import ../rules/words { Word }
+import ./notebook { Notebook }
 import ./scene { Scene }
 import ./squares { Squares }
 import ./word_box { WordBox }
@@ -11,6 +13,12 @@ import ./word_box { WordBox }
 pub view Classroom(secret: Rule) {
   var court = Court()
   live lesson = Lesson(secret, @court.words)
+  live misunderstandings = misunderstandings_of(secret)
+  live left = @misunderstandings.filter(it => it.survives(@court.words))
+
+  // The misunderstanding that was picked from the notebook is dropped once it's been ruled out.
+  var picked: Rule? = none
+  live studied = @left.first_where(it => @picked == it.rule)?.rule
 
   fn choose(word: Word) {
     if @court.words.has(word) {
@@ -23,7 +31,7 @@ pub view Classroom(secret: Rule) {
   }
 
   <main>
-    <Scene lesson={@lesson}/>
+    <Scene lesson={@lesson} misunderstandings={@misunderstandings}/>
     <div class="pavement">
       <section class="secret">
         <h2>"The secret rule"</h2>
@@ -31,10 +39,21 @@ pub view Classroom(secret: Rule) {
       </section>
       <Squares
         examples={@lesson.examples}
+        tallies={ruled_out_by_each(@misunderstandings, @court.words)}
         on.rub_out={@court.rub_out(value)}
         on.clear={@court = Court()}
       />
-      <WordBox lesson={@lesson} on.choose={choose(value)}/>
+      <WordBox lesson={@lesson} studied={@studied} on.choose={choose(value)}/>
+      <aside>
+        if not @lesson.is_learned() {
+          <Notebook
+            left={@left}
+            total={@misunderstandings.size}
+            studied={@studied}
+            on.study={@picked = if @picked == value { none } else { value }}
+          />
+        }
+      </aside>
     </div>
   </main>
 }

@@ -1,4 +1,4 @@
-.lane { display: block; width: 100%; overflow: visible }
+.lane { position: relative; display: block; width: 100%; overflow: visible }
 
 .test-square { --tone: var(--chalk); color: var(--tone) }
 .passed.outcome-landed, .passed.outcome-missed { --tone: var(--green-chalk) }

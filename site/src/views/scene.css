@@ -1,4 +1,12 @@
-.scene { position: relative; overflow: hidden; background: var(--night) }
+.scene {
+  /* The lane scales with the window, and the horizon has to stay just behind it. */
+  --ground: min(96px, (100vw - 310px - 2 * var(--gutter)) * .12);
+  position: relative;
+  overflow: hidden;
+  border-bottom: 4px solid #454a60;
+  background: #1f2231;
+  box-shadow: 0 4px 10px rgb(0 0 0 / .35);
+}
 
 .stage {
   position: relative;

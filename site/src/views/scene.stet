@@ -1,18 +1,21 @@
 // The street, where the visitor says what he thinks and then tries it out.
 import ../hopping { at_the_start, hops_through }
 import ../rules/lesson { Lesson }
+import ../rules/misunderstandings { Misunderstanding }
 import ../rules/trial { Step, trial_of }
 import ../speech
 import ./figure { Mood }
 import ./lane { Lane }
+import ./sky { Backdrop, Stars, daylight }
 
 const time_to_think = 900ms
 
-pub view Scene(lesson: Lesson) {
+pub view Scene(lesson: Lesson, misunderstandings: [Misunderstanding]) {
   var hop = at_the_start
   var reached = 0
   var mood = Mood.pondering
   live steps = trial_of(lesson)
+  live left = misunderstandings.count(it => it.survives(lesson.words()))
 
   // The player needn't wait for him. If the examples change, he starts again at once.
   task try_the_guess {
@@ -33,8 +36,10 @@ pub view Scene(lesson: Lesson) {
   }
 
   <section class="scene" aria-label="The visitor">
+    <Backdrop daylight={daylight(@left, misunderstandings.size)}/>
     <div class="stage">
       <div class="street">
+        <Stars all={misunderstandings} chalked={lesson.words()}/>
         <Lane steps={@steps} hop={@hop} reached={@reached} mood={@mood}/>
       </div>
       <Bubble lesson={lesson} steps={@steps} has_finished={@reached > @steps.size}/>

@@ -44,6 +44,6 @@ li { position: relative; display: grid; grid-row: var(--row); min-width: 0; marg
   cursor: pointer;
 }
 
-.example :global(.mark) { font-size: 12px }
+.tally { display: flex; align-items: center; gap: 5px; font-size: 11px; line-height: 1.2 }
 .example:hover { background: color-mix(in srgb, var(--tone) 5%, transparent) }
 .example:hover :global(.chalk) { filter: blur(.7px); opacity: .7 }

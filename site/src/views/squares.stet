@@ -10,7 +10,8 @@ const outlines: List<Literal> = [
   "M0 2Q50 1 98 3Q97 22 99 41Q50 43 3 43Q1 22 2 0",
 ]
 
-pub view Squares(examples: [Example], on.rub_out: Word, on.clear) {
+// `tallies` says how many misunderstandings each example has ruled out.
+pub view Squares(examples: [Example], tallies: [Int], on.rub_out: Word, on.clear) {
   <section class="court" aria-label="Your squares">
     <ol tabindex="-1">
       for at in 0..square_count {
@@ -20,7 +21,12 @@ pub view Squares(examples: [Example], on.rub_out: Word, on.clear) {
             <path d={outlines[(at + at / 3) % outlines.size]}/>
           </svg>
           if examples.get(at) is some(example) {
-            <Chalked key={example.word} example={example} on.click={on.rub_out(example.word)}/>
+            <Chalked
+              key={example.word}
+              example={example}
+              tally={tallies[at]}
+              on.click={on.rub_out(example.word)}
+            />
           } else {
             <span class="square-number" aria-hidden="true">{at + 1}</span>
           }
@@ -33,13 +39,14 @@ pub view Squares(examples: [Example], on.rub_out: Word, on.clear) {
   </section>
 }
 
-view Chalked(example: Example, ...button) {
+view Chalked(example: Example, tally: Int, ...button) {
   <button
     class="plain example {label(example.is_allowed)}"
     aria-label="Rub out {example.word.name}, {label(example.is_allowed)}"
+    data-tip="Ruled out {tally.with_noun("misunderstanding", "misunderstandings")}. Click to rub it out."
     ...
   >
-    <Mark is_allowed={example.is_allowed}/>
+    <span class="tally"><Mark is_allowed={example.is_allowed}/>"{tally.with_commas()} ★"</span>
     <Chalk text={example.word.name}/>
   </button>
 }

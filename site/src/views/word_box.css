@@ -30,9 +30,10 @@ h3 {
 .word:hover { border-color: var(--tone) }
 .word[aria-pressed="true"] { color: var(--ink); background: var(--tone) }
 
-.dot { display: inline-block; width: 7px; height: 7px; border-radius: 50% }
+.dot { display: inline-block; width: 6px; height: 6px; border-radius: 50% }
 .dot.mistaken { background: var(--yellow-chalk) }
-.word .dot { position: absolute; top: -3px; right: -2px }
+.word .dot { position: absolute; top: 0; right: 0 }
+.word .dot.studied { top: auto; bottom: 0; border-radius: 0; background: var(--blue-chalk); rotate: 45deg }
 
 .key {
   position: absolute;

@@ -1,9 +1,10 @@
 // The vocabulary, sorted by the secret into allowed and forbidden words.
 import ../rules/lesson { Lesson }
+import ../rules/rule { Rule }
 import ../rules/words { Word }
 import ./chalk { Chalk, Mark, label }
 
-pub view WordBox(lesson: Lesson, on.choose: Word) {
+pub view WordBox(lesson: Lesson, studied: Rule?, on.choose: Word) {
   <section class="word-box" aria-label="Words to chalk">
     for is_allowed in [true, false] {
       words = Word.all.filter(word => lesson.secret.allows(word) == is_allowed)
@@ -11,26 +12,36 @@ pub view WordBox(lesson: Lesson, on.choose: Word) {
         <h3><Mark is_allowed={is_allowed}/>"{words.size} {label(is_allowed)}"</h3>
         <div class="words">
           for word in words {
-            <WordButton lesson={lesson} word={word} on.click={on.choose(word)}/>
+            <WordButton lesson={lesson} word={word} studied={studied} on.click={on.choose(word)}/>
           }
         </div>
       </div>
     }
-    <p id="mistaken-key" class="key"><span class="dot mistaken"></span>"He has this word wrong"</p>
+    <p class="key"><span class="dot mistaken"></span>"He has this word wrong"</p>
   </section>
 }
 
-view WordButton(lesson: Lesson, word: Word, ...button) {
+view WordButton(lesson: Lesson, word: Word, studied: Rule?, ...button) {
   live is_mistaken = lesson.is_wrong_about(word)
+  live is_studied = studied is some(rule) and rule.allows(word) != lesson.secret.allows(word)
 
   <button
     class="plain word"
     class.mistaken={@is_mistaken}
     aria-pressed={lesson.words().has(word)}
-    aria-describedby={if @is_mistaken { "mistaken-key" }}
+    aria-description={description(@is_mistaken, @is_studied)}
     ...
   >
     <Chalk text={word.name}/>
     if @is_mistaken { <span class="dot mistaken"></span> }
+    if @is_studied { <span class="dot studied"></span> }
   </button>
+}
+
+// What the dots say, for someone who can't see them.
+table description(is_mistaken: Bool, is_studied: Bool) -> Str {
+  true  | true  => "He has this word wrong, and it rules out the misunderstanding you picked."
+  true  | false => "He has this word wrong."
+  false | true  => "It rules out the misunderstanding you picked."
+  false | false => ""
 }

@@ -1,0 +1,33 @@
+h2 { margin: 0; font-size: 14px; font-weight: 400; line-height: 1.2 }
+h2 strong { display: block; color: var(--yellow-chalk); font-size: 34px; line-height: 1.05 }
+h3 { margin: 12px 0 4px; font-size: 14px; line-height: 1.3 }
+.note { margin: 4px 0 0; color: var(--faint-chalk); font-size: 13px; line-height: 1.3 }
+ul { display: grid; margin: 0; padding: 0; list-style: none }
+li { margin: 0 }
+
+button {
+  display: flex;
+  align-items: baseline;
+  justify-content: start;
+  gap: 8px;
+  width: 100%;
+  padding: 4px 6px;
+  border-radius: 6px;
+  font: italic 15px / 1.15 var(--font-visitor);
+  text-align: left;
+  white-space: normal;
+  cursor: pointer;
+}
+
+button::before {
+  content: "";
+  flex: none;
+  width: 8px;
+  height: 8px;
+  border: 1.5px solid var(--blue-chalk);
+  rotate: 45deg;
+}
+
+button:hover { background: rgb(255 255 255 / .07) }
+button[aria-pressed="true"] { color: var(--blue-chalk); background: rgb(143 211 255 / .12) }
+button[aria-pressed="true"]::before { background: var(--blue-chalk) }

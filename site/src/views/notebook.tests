@@ -1,0 +1,46 @@
+import test_tabs { BrowserTab, css, open_tab }
+import ../helpers { chalk }
+
+with test_tabs
+
+fn star_count(tab: BrowserTab) -> Int {
+  faint = tab.attribute(css(".faint-stars"), "d") else ""
+  tab.count(css(".bright-star")) + faint.bytes.count(byte => byte == 'M')
+}
+
+test "the count, the stars and the squares' tallies all add up" {
+  tab = open_tab("/")
+  expect tab.texts(css(".notebook h2")) == ["591 of 591 misunderstandings left"]
+  expect star_count(tab) == 591
+  chalk(tab, "muffin sofa")
+  expect tab.texts(css(".notebook h2")) == ["143 of 591 misunderstandings left"]
+  expect tab.texts(css(".tally")) == ["389 ★", "59 ★"]
+  expect star_count(tab) == 143
+}
+
+test "he really does try the next one on the list" {
+  tab = open_tab("/")
+  chalk(tab, "muffin sofa")
+  expect tab.texts(css(".notebook li")) == [
+    "if it would fit under my hat",
+    "if it has at least six letters",
+    "if it has an I",
+    "if it has a U",
+  ]
+  chalk(tab, "bell")
+  expect tab.texts(css(".guess strong")) == ["if it would fit under my hat"]
+}
+
+test "picking a misunderstanding marks the words that rule it out, until one does" {
+  tab = open_tab("/")
+  chalk(tab, "muffin sofa")
+  tab.click("if it has a U")
+  expect tab.texts(css(".forbidden .word:has(.studied)")).join(" ")
+    == "cactus drum emu iguana octopus puddle pup sausage soup trumpet tuba turnip walrus"
+  expect tab.count(css(".allowed .word:has(.studied)")) == 11
+  tab.click("if it has a U")
+  expect tab.count(css(".studied")) == 0
+  tab.click("if it has a U")
+  chalk(tab, "drum")
+  expect tab.count(css(".studied")) == 0
+}
