@@ -48,18 +48,6 @@ body { margin: 0 }
 .example .lettering path { stroke-dasharray: 1 2; animation: write 220ms linear backwards }
 @keyframes write { from { stroke-dashoffset: 1.1 } }
 
-.masthead {
-  display: flex;
-  flex-wrap: wrap;
-  align-items: center;
-  justify-content: space-between;
-  gap: 8px 20px;
-  padding: 10px max(var(--gutter), (100% - var(--page-width)) / 2 + var(--gutter));
-  background: var(--night);
-}
-
-.masthead h1 { margin: 0; font-size: 18px; color: var(--yellow-chalk) }
-
 @media (prefers-reduced-motion: reduce) {
   *, ::before, ::after { animation: none !important; transition: none !important }
 }

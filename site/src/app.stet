@@ -1,15 +1,30 @@
+import router
+import site
 import widgets/toasts
 import widgets/tooltips
-import ./rules/rule { has, lacks }
-import ./views/chalk { Chalk }
+import ./rules/syllabus { syllabus }
 import ./views/classroom { Classroom }
+import ./views/masthead { Masthead }
+
+// The lesson is named in the query, and not the path, so the page can be served from any folder.
+const config = site.Config { base: "./" }
+
+fn lesson_in_address() -> Int? {
+  number = try (try router.query("lesson")).to_int()
+  if 1 <= number <= syllabus.size { number } else { none }
+}
 
 view Page() {
+  live number = lesson_in_address() else 1
+  live topic = syllabus[@number - 1]
+
   <div class="page dark">
-    <header class="masthead">
-      <h1><Chalk text="teaching the visitor hopscotch"/></h1>
-    </header>
-    <Classroom secret={:both(has(:double), lacks(:vowel_last))}/>
+    <Masthead current={@number}/>
+    <Classroom key={@topic.secret} topic={@topic} heading="Lesson {@number} · {@topic.title}">
+      if @number < syllabus.size {
+        <a class="button primary" href="?lesson={@number + 1}">"Next lesson"</a>
+      }
+    </Classroom>
     <toasts.ToastList/>
     <tooltips.Tooltips/>
   </div>

@@ -1,50 +1,44 @@
 import test_tabs { css, open_tab }
-import ./helpers { chalk, guess, squares }
+import ./helpers { chalk, classic, guess, squares }
 
 with test_tabs
 
-test "the words are sorted by the secret" {
+test "a newcomer teaches the first lesson and goes on to the second" {
   tab = open_tab("/")
-  expect tab.texts(css(".heap h3")) == ["12 allowed", "48 forbidden"]
-  expect tab.texts(css(".allowed .word")).join(" ")
-    == "attic balloon bell eel egg kitten muffin noon otter parrot spoon toot"
+  expect tab.texts(css(".secret strong")) == ["if it starts with a vowel"]
+  chalk(tab, "banana")
+  expect not tab.is_visible("Next lesson")
+  chalk(tab, "acorn")
+  expect tab.texts(css(".score")) == ["Taught with 2 words. It can't be done with fewer."]
+  expect tab.is_visible("His rule is yours, word for word.")
+  expect tab.count(css(".report .earned")) == 3 and tab.count(css(".day.risen")) == 1
+  tab.click("Next lesson")
+  expect tab.texts(css(".secret strong")) == ["if it has a double letter"]
+  expect tab.texts(css("nav [aria-current]")) == ["2"]
+  expect squares(tab) == [] and tab.count(css(".day.risen")) == 0
 }
 
-test "each word goes in the next square with its true label, and he guesses again" {
-  tab = open_tab("/")
-  expect guess(tab) == "A word is allowed no matter what."
-  chalk(tab, "muffin sofa")
-  expect squares(tab) == ["muffin", "sofa"]
-  expect tab.is_visible("Rub out muffin, allowed") and tab.is_visible("Rub out sofa, forbidden")
-  expect guess(tab) == "A word is allowed if I could eat it."
+test "a spare word costs a hat, and rubbing it out wins that back" {
+  tab = open_tab(classic)
+  chalk(tab, "sofa attic bell igloo ant")
+  expect tab.texts(css(".score"))
+    == ["Taught with 5 words. It can be done with 4. Rub some out and try again?"]
+  expect tab.count(css(".report .earned")) == 2
+  chalk(tab, "sofa")
+  expect tab.count(css(".report .earned")) == 3
+  chalk(tab, "ant")
+  expect tab.count(css(".report")) == 0
 }
 
-test "the words that he has wrong are marked" {
-  tab = open_tab("/")
-  expect tab.count(css(".forbidden .word.mistaken")) == 48
-  expect tab.count(css(".allowed .word.mistaken")) == 0
-  chalk(tab, "muffin sofa")
-  expect tab.texts(css(".forbidden .word.mistaken")).join(" ")
-    == "apple banana cheese jam onion pie pizza sausage soup spinach turnip"
-  expect tab.texts(css(".allowed .word:not(.mistaken)")) == ["egg", "muffin"]
+test "a rule in his own words counts, if it agrees on every word" {
+  tab = open_tab("/?lesson=9")
+  chalk(tab, "bib radar engine alarm")
+  expect guess(tab)
+    == "A word is allowed if it starts and ends with the same letter and it wouldn't fit under my hat."
+  expect tab.is_visible("He puts it his own way, but you two agree on all 60 words.")
 }
 
-test "a word is rubbed out from its square or by choosing it again, and he forgets it" {
-  tab = open_tab("/")
-  chalk(tab, "muffin sofa bell")
-  tab.click("Rub out muffin, allowed")
-  expect squares(tab) == ["sofa", "bell"]
-  chalk(tab, "bell")
-  expect squares(tab) == ["sofa"] and guess(tab) == "A word is allowed under no circumstances."
-  tab.click("Wash it all away")
-  expect squares(tab) == [] and tab.is_disabled("Wash it all away")
-}
-
-test "a thirteenth word is refused until there's room" {
-  tab = open_tab("/")
-  chalk(tab, "acorn alarm ant apple banana banjo bee bib cactus cheese drum emu wig")
-  expect squares(tab).size == 12 and not squares(tab).has("wig")
-  expect tab.is_visible("Every square is full. Rub a word out to make room.")
-  chalk(tab, "acorn wig")
-  expect squares(tab).last() == "wig"
+test "an address that names no lesson opens the first" {
+  tab = open_tab(each("/?lesson=0", "/?lesson=13", "/?lesson=two", "/?lesson="))
+  expect tab.texts(css("nav [aria-current]")) == ["1"]
 }

@@ -1,5 +1,8 @@
 import test_tabs { BrowserTab, css }
 
+// The brief's own secret: a word needs a double letter, and has to end in a consonant.
+pub const classic = "/?lesson=7"
+
 pub fn chalk(tab: BrowserTab, words: Str) {
   for word in words.words() { tab.click(css(".word", text: word)) }
 }

@@ -21,7 +21,8 @@
   text-transform: uppercase;
 }
 
-.secret p { margin: 0; font-size: 19px; line-height: 1.3 }
+.rule { margin: 0; font-size: 18px; line-height: 1.3 }
+.goal { margin: 2px 0 0; color: var(--faint-chalk); font-size: 14px }
 .secret strong { color: var(--yellow-chalk) }
 
 aside { grid-area: notes; display: grid; align-content: start; gap: 12px }

@@ -4,16 +4,19 @@ import ../rules/court { Court }
 import ../rules/lesson { Lesson }
 import ../rules/misunderstandings { misunderstandings_of, ruled_out_by_each }
 import ../rules/rule { Rule }
+import ../rules/syllabus { Topic }
 import ../rules/words { Word }
 import ./notebook { Notebook }
+import ./report { Report }
 import ./scene { Scene }
 import ./squares { Squares }
 import ./word_box { WordBox }
 
-pub view Classroom(secret: Rule) {
+// `children` is the way on, which is shown once the lesson has succeeded.
+pub view Classroom(topic: Topic, heading: Str, children: view()) {
   var court = Court()
-  live lesson = Lesson(secret, @court.words)
-  live misunderstandings = misunderstandings_of(secret)
+  live lesson = Lesson(topic.secret, @court.words)
+  live misunderstandings = misunderstandings_of(topic.secret)
   live left = @misunderstandings.filter(it => it.survives(@court.words))
 
   // The misunderstanding that was picked from the notebook is dropped once it's been ruled out.
@@ -33,10 +36,7 @@ pub view Classroom(secret: Rule) {
   <main>
     <Scene lesson={@lesson} misunderstandings={@misunderstandings}/>
     <div class="pavement">
-      <section class="secret">
-        <h2>"The secret rule"</h2>
-        <p>"A word is allowed " <strong>{secret.phrase()}</strong> "."</p>
-      </section>
+      <Secret topic={topic} heading={heading}/>
       <Squares
         examples={@lesson.examples}
         tallies={ruled_out_by_each(@misunderstandings, @court.words)}
@@ -45,7 +45,9 @@ pub view Classroom(secret: Rule) {
       />
       <WordBox lesson={@lesson} studied={@studied} on.choose={choose(value)}/>
       <aside>
-        if not @lesson.is_learned() {
+        if @lesson.is_learned() {
+          <Report topic={topic} lesson={@lesson}>children()</Report>
+        } else {
           <Notebook
             left={@left}
             total={@misunderstandings.size}
@@ -56,4 +58,16 @@ pub view Classroom(secret: Rule) {
       </aside>
     </div>
   </main>
+}
+
+view Secret(topic: Topic, heading: Str) {
+  <section class="secret">
+    <h2>{heading}</h2>
+    <p class="rule">
+      "Your secret: a word is allowed " <strong>{topic.secret.phrase()}</strong> "."
+    </p>
+    <p class="goal">
+      "You can't tell him, so pick words to chalk as examples. It can be done with {topic.fewest}."
+    </p>
+  </section>
 }

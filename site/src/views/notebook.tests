@@ -1,5 +1,5 @@
 import test_tabs { BrowserTab, css, open_tab }
-import ../helpers { chalk }
+import ../helpers { chalk, classic }
 
 with test_tabs
 
@@ -9,7 +9,7 @@ fn star_count(tab: BrowserTab) -> Int {
 }
 
 test "the count, the stars and the squares' tallies all add up" {
-  tab = open_tab("/")
+  tab = open_tab(classic)
   expect tab.texts(css(".notebook h2")) == ["591 of 591 misunderstandings left"]
   expect star_count(tab) == 591
   chalk(tab, "muffin sofa")
@@ -19,7 +19,7 @@ test "the count, the stars and the squares' tallies all add up" {
 }
 
 test "he really does try the next one on the list" {
-  tab = open_tab("/")
+  tab = open_tab(classic)
   chalk(tab, "muffin sofa")
   expect tab.texts(css(".notebook li")) == [
     "if it would fit under my hat",
@@ -32,7 +32,7 @@ test "he really does try the next one on the list" {
 }
 
 test "picking a misunderstanding marks the words that rule it out, until one does" {
-  tab = open_tab("/")
+  tab = open_tab(classic)
   chalk(tab, "muffin sofa")
   tab.click("if it has a U")
   expect tab.texts(css(".forbidden .word:has(.studied)")).join(" ")

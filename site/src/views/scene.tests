@@ -1,5 +1,5 @@
 import test_tabs { BrowserTab, css, open_tab, wait }
-import ../helpers { chalk }
+import ../helpers { chalk, classic }
 
 with test_tabs
 
@@ -10,7 +10,7 @@ fn test_squares(tab: BrowserTab) -> List<Text> {
 }
 
 test "he lands on what he could eat, and each square tells the truth once he's past it" {
-  tab = open_tab("/")
+  tab = open_tab(classic)
   chalk(tab, "muffin sofa")
   expect test_squares(tab) == ["balloon", "egg", "onion", "kitten", "giraffe"]
   wait(1500ms)
@@ -25,7 +25,7 @@ test "he lands on what he could eat, and each square tells the truth once he's p
 }
 
 test "a new word in mid-hop sends him back to the start" {
-  tab = open_tab("/")
+  tab = open_tab(classic)
   chalk(tab, "attic bell igloo")
   wait(2s)
   expect tab.count(css(".passed")) > 0
@@ -37,7 +37,7 @@ test "a new word in mid-hop sends him back to the start" {
 }
 
 test "he remarks on the last word, and gives his score only at the finish" {
-  tab = open_tab("/")
+  tab = open_tab(classic)
   expect tab.is_visible("Good evening! I'm new to this planet. May I play?")
   chalk(tab, "muffin sofa")
   expect tab.is_visible("A sofa, where you bank your small coins.")

@@ -1,0 +1,32 @@
+.masthead {
+  display: flex;
+  flex-wrap: wrap;
+  align-items: center;
+  justify-content: space-between;
+  gap: 6px 20px;
+  padding: 7px max(var(--gutter), (100% - var(--page-width)) / 2 + var(--gutter));
+  background: var(--night);
+}
+
+h1 { margin: 0; color: var(--yellow-chalk); font-size: 18px }
+nav { display: flex; gap: 3px }
+
+nav a {
+  display: grid;
+  place-content: center;
+  justify-items: center;
+  box-sizing: border-box;
+  width: 35px;
+  height: 36px;
+  padding: 0;
+  border: 1.5px solid rgb(255 255 255 / .16);
+  border-radius: 6px 8px 5px 8px;
+  color: var(--chalk);
+  font-size: 14px;
+  line-height: 1.25;
+  text-decoration: none;
+  --hats-width: 27px;
+}
+
+nav a:hover { border-color: var(--chalk) }
+nav a[aria-current] { border-color: var(--yellow-chalk); color: var(--yellow-chalk); font-weight: 700 }

@@ -1,0 +1,21 @@
+.report {
+  display: grid;
+  justify-items: center;
+  gap: 10px;
+  padding: 16px;
+  border: 2px solid var(--yellow-chalk);
+  border-radius: 14px 18px 12px 20px;
+  background: rgb(255 214 107 / .07);
+  text-align: center;
+}
+
+h2 { margin: 0; color: var(--yellow-chalk); font-size: 22px }
+p { margin: 0; font-size: 14px; line-height: 1.35 }
+strong { display: block; font-size: 16px }
+.agreement { color: var(--faint-chalk) }
+
+.hats { display: block; width: var(--hats-width, 150px); overflow: visible }
+path { fill: var(--faint-chalk); opacity: .25 }
+.earned { fill: var(--yellow-chalk); opacity: 1 }
+.report .earned { animation: toss 500ms ease-out backwards }
+@keyframes toss { from { opacity: 0; translate: 0 -22px; rotate: -50deg } }
