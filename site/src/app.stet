@@ -2,6 +2,7 @@ import router
 import site
 import widgets/toasts
 import widgets/tooltips
+import ./progress
 import ./rules/syllabus { syllabus }
 import ./views/classroom { Classroom }
 import ./views/masthead { Masthead }
@@ -15,7 +16,9 @@ fn lesson_in_address() -> Int? {
 }
 
 view Page() {
-  live number = lesson_in_address() else 1
+  // This is a var, so that the page doesn't move on by itself the moment that a lesson succeeds.
+  var first_lesson = progress.first_untaught_lesson()
+  live number = lesson_in_address() else @first_lesson
   live topic = syllabus[@number - 1]
 
   <div class="page dark">

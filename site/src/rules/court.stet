@@ -1,4 +1,5 @@
 // The hopscotch squares, and the words that are chalked in them.
+import json { Json }
 import ./words { Word }
 
 pub const square_count = 12
@@ -9,6 +10,8 @@ pub type Court { pub readonly words: List<Word> }
   claim every later in 0..@words.size {
     every earlier in 0..later { @words[earlier] != @words[later] }
   }
+
+pub Court is Json
 
 pub fn Court.new() -> Court { Court { words: [] } }
 

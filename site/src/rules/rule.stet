@@ -70,6 +70,21 @@ pub fn Rule.phrase(self) -> Text {
   }
 }
 
+fn Clause.code(self) -> Text {
+  if @is_wanted { @feature.name } else { "not-{@feature.name}" }
+}
+
+// A name for the rule that's fit for an address, such as "double-and-not-vowel_last".
+pub fn Rule.code(self) -> Text {
+  match self {
+    :anything => "anything"
+    :nothing => "nothing"
+    :just(clause) => clause.code()
+    :both(first, second) => "{first.code()}-and-{second.code()}"
+    :either(first, second) => "{first.code()}-or-{second.code()}"
+  }
+}
+
 pub fn every_clause() -> List<Clause> {
   claim every clause: Clause { result.has(clause) }
 

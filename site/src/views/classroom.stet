@@ -1,8 +1,9 @@
 // The screen on which one secret is taught.
 import widgets/toasts
-import ../rules/court { Court }
+import ../progress
 import ../rules/lesson { Lesson }
 import ../rules/misunderstandings { misunderstandings_of, ruled_out_by_each }
+import ../rules/slate { Move }
 import ../rules/rule { Rule }
 import ../rules/syllabus { Topic }
 import ../rules/words { Word }
@@ -14,7 +15,8 @@ import ./word_box { WordBox }
 
 // `children` is the way on, which is shown once the lesson has succeeded.
 pub view Classroom(topic: Topic, heading: Str, children: view()) {
-  var court = Court()
+  live slate = progress.slate_of(topic.secret)
+  live court = @slate.court
   live lesson = Lesson(topic.secret, @court.words)
   live misunderstandings = misunderstandings_of(topic.secret)
   live left = @misunderstandings.filter(it => it.survives(@court.words))
@@ -23,25 +25,27 @@ pub view Classroom(topic: Topic, heading: Str, children: view()) {
   var picked: Rule? = none
   live studied = @left.first_where(it => @picked == it.rule)?.rule
 
+  fn play(move: Move) { progress.play(topic.secret, move) }
+
   fn choose(word: Word) {
     if @court.words.has(word) {
-      @court.rub_out(word)
+      play(:rub_out(word))
     } else if @court.is_full() {
       toasts.show("Every square is full. Rub a word out to make room.")
     } else {
-      @court.chalk(word)
+      play(:chalk(word))
     }
   }
 
   <main>
     <Scene lesson={@lesson} misunderstandings={@misunderstandings}/>
     <div class="pavement">
-      <Secret topic={topic} heading={heading}/>
+      <Secret topic={topic} heading={heading} best={@slate.best}/>
       <Squares
         examples={@lesson.examples}
         tallies={ruled_out_by_each(@misunderstandings, @court.words)}
-        on.rub_out={@court.rub_out(value)}
-        on.clear={@court = Court()}
+        on.rub_out={play(:rub_out(value))}
+        on.clear={play(:wash)}
       />
       <WordBox lesson={@lesson} studied={@studied} on.choose={choose(value)}/>
       <aside>
@@ -60,9 +64,12 @@ pub view Classroom(topic: Topic, heading: Str, children: view()) {
   </main>
 }
 
-view Secret(topic: Topic, heading: Str) {
+view Secret(topic: Topic, heading: Str, best: Int?) {
   <section class="secret">
-    <h2>{heading}</h2>
+    <h2>
+      {heading}
+      if best is some(words) { " · Your best: {words.with_noun("word", "words")}" }
+    </h2>
     <p class="rule">
       "Your secret: a word is allowed " <strong>{topic.secret.phrase()}</strong> "."
     </p>

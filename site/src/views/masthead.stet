@@ -1,19 +1,24 @@
 // The title, and the links to the lessons.
+import ../progress
 import ../rules/syllabus { syllabus }
 import ./chalk { Chalk }
+import ./report { Hats }
 
 pub view Masthead(current: Int?) {
   <header class="masthead">
     <h1><Chalk text="teaching the visitor hopscotch"/></h1>
     <nav aria-label="Lessons">
       for at, topic in syllabus key at {
+        hats = progress.slate_of(topic.secret).best.map(best => topic.hats_for(best))
         <a
           href="?lesson={at + 1}"
           aria-label="Lesson {at + 1}: {topic.title}"
           aria-current={if current == at + 1 { "page" }}
+          aria-description={hats.map(count => "Taught, with {count.with_noun("hat", "hats")}")}
           data-tip={topic.title}
         >
           "{at + 1}"
+          if hats is some(count) { <Hats count={count}/> }
         </a>
       }
     </nav>

@@ -1,0 +1,22 @@
+// The player's squares and best scores, which the browser keeps.
+import json { Json }
+import storage
+import ./rules/slate { Move, Slate }
+import ./rules/rule { Rule }
+import ./rules/syllabus { syllabus }
+
+// The slates are kept by each secret's code, so they don't depend on the lessons' order.
+data Progress { slates: Map<Text, Slate> = Map() }
+Progress is Json
+
+live saved = storage.slot("hopscotch", Progress {})
+
+pub fn slate_of(secret: Rule) -> Slate { @saved.value.slates.get(secret.code()) else Slate() }
+
+pub fn play(secret: Rule, move: Move) {
+  @saved.change(it => it.slates.get_or_insert(secret.code(), Slate()).play(secret, move))
+}
+
+pub fn first_untaught_lesson() -> Int {
+  (syllabus.find_where(topic => slate_of(topic.secret).best is none) else 0) + 1
+}

@@ -1,0 +1,58 @@
+import test_tabs { css, open_blank_tab, open_tab, wait }
+import ./helpers { chalk, classic, guess, squares }
+
+with test_tabs
+
+test "each lesson keeps its own squares, through a reload and the Back button" {
+  tab = open_tab(classic)
+  chalk(tab, "muffin sofa")
+  tab.click("Lesson 2: Seeing double")
+  expect squares(tab) == []
+  chalk(tab, "wig")
+  tab.reload()
+  expect squares(tab) == ["wig"]
+  tab.back()
+  expect squares(tab) == ["muffin", "sofa"] and guess(tab) == "A word is allowed if I could eat it."
+}
+
+test "the best score outlasts a worse try, and shows as hats on the lesson's link" {
+  tab = open_tab(classic)
+  chalk(tab, "sofa attic bell igloo")
+  expect tab.texts(css(".secret h2")) == ["Lesson 7 · The playground classic"]
+  expect tab.count(css("nav .hats")) == 0
+  chalk(tab, "ant wig jam")
+  tab.click("Wash it all away")
+  expect tab.texts(css(".secret h2")) == ["Lesson 7 · The playground classic · Your best: 5 words"]
+  expect tab.count(css("nav .earned")) == 2 and tab.count(css("nav [aria-current] .earned")) == 2
+}
+
+test "a returning player starts at the first lesson that's still to teach" {
+  tab = open_tab("/")
+  chalk(tab, "banana acorn")
+  expect tab.texts(css("nav [aria-current]")) == ["1"]
+  expect open_tab("/").texts(css("nav [aria-current]")) == ["2"]
+}
+
+test "two tabs chalk on the same pavement, and lose none of each other's words" {
+  (one, other) = (open_tab(classic), open_tab(classic))
+  chalk(one, "muffin")
+  chalk(other, "sofa")
+  chalk(one, "bell")
+  wait(1s)
+  expect squares(one) == ["muffin", "sofa", "bell"] and squares(other) == squares(one)
+}
+
+test "the game can be played when nothing can be saved" {
+  tab = open_tab("/")
+  tab.set_storage_full(true)
+  chalk(tab, "banana acorn")
+  expect tab.is_visible("Next lesson")
+}
+
+test "a save is used only if its squares make sense" {
+  (words, expected) = each((`"ant","bee"`, 2), (`"ant","ant"`, 0), (`"ant","yak"`, 0))
+  tab = open_tab("/?lesson=2")
+  tab.store(:local, "hopscotch", `{"slates":{"double":{"court":{"words":[` + words + `]}}}}`)
+  tab.reload()
+  expect squares(tab).size == expected
+}

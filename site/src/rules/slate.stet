@@ -1,0 +1,33 @@
+// What's remembered about one secret between visits.
+import json { Json }
+import ./court { Court }
+import ./lesson { Lesson }
+import ./rule { Rule }
+import ./words { Word }
+
+// `best` is the fewest words that the player has taught the secret with.
+pub type Slate { pub readonly court: Court = Court(), pub readonly best: Size? = none }
+pub Slate is Json
+
+pub fn Slate.new() -> Slate { Slate {} }
+
+pub type Move = chalk(Word) | rub_out(Word) | wash
+
+pub fn Slate.play(edit self, secret: Rule, move: Move) {
+  // Only a lesson that succeeds is scored, and the best score is never lost.
+  claim if Lesson(secret, @court.words).is_learned() {
+    @best == some(min(@court.words.size, (old @best) else @court.words.size))
+  } else {
+    @best == old @best
+  }
+
+  match move {
+    :chalk(word) => @court.chalk(word)
+    :rub_out(word) => @court.rub_out(word)
+    :wash => @court = Court()
+  }
+
+  if Lesson(secret, @court.words).is_learned() {
+    @best = min(@court.words.size, @best else @court.words.size)
+  }
+}
