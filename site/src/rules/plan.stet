@@ -36,6 +36,12 @@ fn search(take sets: List<WordSet>, limit: Int) -> List<Word>? {
 
 pub type Hint = chalk(Word) | rub_out(Word)
 
+pub fn Hint.word(self) -> Word {
+  match self {
+    :chalk(word) | :rub_out(word) => word
+  }
+}
+
 // The next step toward a lesson of only `fewest` words, or none if that's what is chalked.
 pub fn hint(all: [Misunderstanding], chalked: [Word], fewest: Int) -> Hint? {
   for at, word in chalked {

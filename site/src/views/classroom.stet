@@ -3,10 +3,12 @@ import widgets/toasts
 import ../progress
 import ../rules/lesson { Lesson }
 import ../rules/misunderstandings { misunderstandings_of, ruled_out_by_each }
+import ../rules/plan
 import ../rules/slate { Move }
 import ../rules/rule { Rule }
 import ../rules/syllabus { Topic }
 import ../rules/words { Word }
+import ./hint { HintBox }
 import ./notebook { Notebook }
 import ./report { Report }
 import ./scene { Scene }
@@ -24,6 +26,16 @@ pub view Classroom(topic: Topic, heading: Str, children: view()) {
   // The misunderstanding that was picked from the notebook is dropped once it's been ruled out.
   var picked: Rule? = none
   live studied = @left.first_where(it => @picked == it.rule)?.rule
+
+  // A hint is for the squares as they were when it was asked for.
+  var asked_about: List<Word>? = none
+  live hint = if @asked_about == @court.words {
+    plan.hint(@misunderstandings, @court.words, topic.fewest)
+  } else {
+    none
+  }
+
+  live is_perfect = @lesson.is_learned() and @court.words.size == topic.fewest
 
   fn play(move: Move) { progress.play(topic.secret, move) }
 
@@ -47,7 +59,12 @@ pub view Classroom(topic: Topic, heading: Str, children: view()) {
         on.rub_out={play(:rub_out(value))}
         on.clear={play(:wash)}
       />
-      <WordBox lesson={@lesson} studied={@studied} on.choose={choose(value)}/>
+      <WordBox
+        lesson={@lesson}
+        studied={@studied}
+        hinted={@hint?.word()}
+        on.choose={choose(value)}
+      />
       <aside>
         if @lesson.is_learned() {
           <Report topic={topic} lesson={@lesson}>children()</Report>
@@ -58,6 +75,9 @@ pub view Classroom(topic: Topic, heading: Str, children: view()) {
             studied={@studied}
             on.study={@picked = if @picked == value { none } else { value }}
           />
+        }
+        if not @is_perfect {
+          <HintBox hint={@hint} fewest={topic.fewest} on.ask={@asked_about = @court.words}/>
         }
       </aside>
     </div>

@@ -29,6 +29,8 @@ h3 {
 .word.mistaken { color: var(--tone); background: color-mix(in srgb, var(--tone) 13%, transparent) }
 .word:hover { border-color: var(--tone) }
 .word[aria-pressed="true"] { color: var(--ink); background: var(--tone) }
+.word.hinted { z-index: 1; box-shadow: 0 0 0 3px var(--yellow-chalk); animation: nudge 300ms 6 alternate }
+@keyframes nudge { to { scale: 1.15 } }
 
 .dot { display: inline-block; width: 6px; height: 6px; border-radius: 50% }
 .dot.mistaken { background: var(--yellow-chalk) }

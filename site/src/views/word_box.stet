@@ -4,7 +4,7 @@ import ../rules/rule { Rule }
 import ../rules/words { Word }
 import ./chalk { Chalk, Mark, label }
 
-pub view WordBox(lesson: Lesson, studied: Rule?, on.choose: Word) {
+pub view WordBox(lesson: Lesson, studied: Rule?, hinted: Word?, on.choose: Word) {
   <section class="word-box" aria-label="Words to chalk">
     for is_allowed in [true, false] {
       words = Word.all.filter(word => lesson.secret.allows(word) == is_allowed)
@@ -12,7 +12,13 @@ pub view WordBox(lesson: Lesson, studied: Rule?, on.choose: Word) {
         <h3><Mark is_allowed={is_allowed}/>"{words.size} {label(is_allowed)}"</h3>
         <div class="words">
           for word in words {
-            <WordButton lesson={lesson} word={word} studied={studied} on.click={on.choose(word)}/>
+            <WordButton
+              lesson={lesson}
+              word={word}
+              studied={studied}
+              class.hinted={hinted == word}
+              on.click={on.choose(word)}
+            />
           }
         </div>
       </div>
