@@ -16,7 +16,7 @@ import ./squares { Squares }
 import ./word_box { WordBox }
 
 // `children` is the way on, which is shown once the lesson has succeeded.
-pub view Classroom(topic: Topic, heading: Str, children: view()) {
+pub view Classroom(topic: Topic, number: Int? = none, children: view()) {
   live slate = progress.slate_of(topic.secret)
   live court = @slate.court
   live lesson = Lesson(topic.secret, @court.words)
@@ -52,7 +52,7 @@ pub view Classroom(topic: Topic, heading: Str, children: view()) {
   <main>
     <Scene lesson={@lesson} misunderstandings={@misunderstandings}/>
     <div class="pavement">
-      <Secret topic={topic} heading={heading} best={@slate.best}/>
+      <Secret topic={topic} number={number} best={@slate.best}/>
       <Squares
         examples={@lesson.examples}
         tallies={ruled_out_by_each(@misunderstandings, @court.words)}
@@ -84,10 +84,11 @@ pub view Classroom(topic: Topic, heading: Str, children: view()) {
   </main>
 }
 
-view Secret(topic: Topic, heading: Str, best: Int?) {
+view Secret(topic: Topic, number: Int?, best: Int?) {
   <section class="secret">
     <h2>
-      {heading}
+      if number is some(place) { "Lesson {place} · " }
+      {topic.title}
       if best is some(words) { " · Your best: {words.with_noun("word", "words")}" }
     </h2>
     <p class="rule">

@@ -9,7 +9,8 @@
 }
 
 h1 { margin: 0; color: var(--yellow-chalk); font-size: 18px }
-nav { display: flex; gap: 3px }
+nav { display: flex; gap: 3px; margin-left: auto }
+.tools { display: flex; gap: 2px }
 
 nav a {
   display: grid;

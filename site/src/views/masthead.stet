@@ -1,10 +1,11 @@
 // The title, and the links to the lessons.
+import icons { Icon }
 import ../progress
 import ../rules/syllabus { syllabus }
 import ./chalk { Chalk }
 import ./report { Hats }
 
-pub view Masthead(current: Int?) {
+pub view Masthead(current: Int?, on.make_up) {
   <header class="masthead">
     <h1><Chalk text="teaching the visitor hopscotch"/></h1>
     <nav aria-label="Lessons">
@@ -22,5 +23,15 @@ pub view Masthead(current: Int?) {
         </a>
       }
     </nav>
+    <div class="tools">
+      <button
+        class="ghost icon"
+        aria-label="Make up a secret"
+        data-tip="Make up a secret"
+        on.click={on.make_up()}
+      >
+        <Icon name={icons.pencil}/>
+      </button>
+    </div>
   </header>
 }
