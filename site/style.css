@@ -30,6 +30,9 @@ body { margin: 0 }
   background: var(--asphalt) url(./grit.svg);
 }
 
+dialog { background: #1c1f3d }
+dialog h2 { color: var(--yellow-chalk) }
+
 .allowed { --tone: var(--green-chalk) }
 .forbidden { --tone: var(--pink-chalk) }
 

@@ -3,9 +3,12 @@ import icons { Icon }
 import ../progress
 import ../rules/syllabus { syllabus }
 import ./chalk { Chalk }
+import ./help { Help }
 import ./report { Hats }
 
 pub view Masthead(current: Int?, on.make_up) {
+  var is_helping = false
+
   <header class="masthead">
     <h1><Chalk text="teaching the visitor hopscotch"/></h1>
     <nav aria-label="Lessons">
@@ -24,14 +27,13 @@ pub view Masthead(current: Int?, on.make_up) {
       }
     </nav>
     <div class="tools">
-      <button
-        class="ghost icon"
-        aria-label="Make up a secret"
-        data-tip="Make up a secret"
-        on.click={on.make_up()}
-      >
-        <Icon name={icons.pencil}/>
-      </button>
+      <Tool label="Make up a secret" on.click={on.make_up()}><Icon name={icons.pencil}/></Tool>
+      <Tool label="How to play" on.click={@is_helping = true}><Icon name={icons.circle_question_mark}/></Tool>
     </div>
   </header>
+  if @is_helping { <Help on.close={@is_helping = false}/> }
+}
+
+view Tool(label: Str, children: view(), ...button) {
+  <button class="ghost icon" aria-label={label} data-tip={label} ...>children()</button>
 }

@@ -1,0 +1,44 @@
+// How to play, and all that there is to know about how the visitor thinks.
+import widgets/dialog
+import ../rules/features { Feature }
+import ../rules/rule { and_fuss, opposite_fuss, or_fuss }
+import ../rules/words { Word }
+
+pub view Help(on.close) {
+  <dialog.Dialog class="help" aria-label="How to play" on.close={on.close()}>
+    <header>
+      <h2>"How to play"</h2>
+      <button class="primary" on.click={on.close()}>"Back to the game"</button>
+    </header>
+    <ol>
+      <li>"You know the secret rule. The visitor doesn't, and telling is cheating."</li>
+      <li>
+        "Pick a word to chalk it in a square, marked allowed or forbidden. Pick it again to rub it out."
+      </li>
+      <li>
+        "He takes up the simplest rule that fits your squares, and tries it on five test words. "
+        "He hops on those that he thinks are allowed, and skips the rest."
+      </li>
+      <li>
+        "The lesson is learned when his rule and yours agree on all {Word.all.size} words. "
+        "The fewest words possible earn three hats, and up to two more earn two."
+      </li>
+    </ol>
+    <p>
+      "A good trick is to chalk two words that are alike in almost every way, "
+      "of which one is allowed and the other is forbidden."
+    </p>
+    <h3>"How he thinks"</h3>
+    <p>
+      "A rule has one or two of these ideas, and the simplest is the one with the least fuss. "
+      "The opposite of an idea adds {opposite_fuss}, an “and” adds {and_fuss}, and an “or” adds {or_fuss}. "
+      "Allowing everything, or nothing, is no fuss at all."
+    </p>
+    <dl>
+      for fuss in Set.of(Feature.all.map(feature => feature.fuss)) {
+        <dt>"Fuss {fuss}"</dt>
+        <dd>{Feature.all.filter(it => it.fuss == fuss).map(it => it.phrase).join(" · ")}</dd>
+      }
+    </dl>
+  </dialog.Dialog>
+}
