@@ -2,6 +2,7 @@
 import icons { Icon }
 import ../progress
 import ../rules/syllabus { syllabus }
+import ../sound
 import ./chalk { Chalk }
 import ./help { Help }
 import ./report { Hats }
@@ -28,7 +29,12 @@ pub view Masthead(current: Int?, on.make_up) {
     </nav>
     <div class="tools">
       <Tool label="Make up a secret" on.click={on.make_up()}><Icon name={icons.pencil}/></Tool>
-      <Tool label="How to play" on.click={@is_helping = true}><Icon name={icons.circle_question_mark}/></Tool>
+      <Tool label="Sound" aria-pressed={sound.is_on} on.click={sound.toggle()}>
+        <Icon name={if sound.is_on { icons.volume_2 } else { icons.volume_x }}/>
+      </Tool>
+      <Tool label="How to play" on.click={@is_helping = true}>
+        <Icon name={icons.circle_question_mark}/>
+      </Tool>
     </div>
   </header>
   if @is_helping { <Help on.close={@is_helping = false}/> }

@@ -1,14 +1,17 @@
 // The street, where the visitor says what he thinks and then tries it out.
-import ../hopping { at_the_start, hops_through }
+import ../hopping { Hop, at_the_start, hops_through }
 import ../rules/lesson { Lesson }
 import ../rules/misunderstandings { Misunderstanding }
 import ../rules/trial { Step, trial_of }
+import ../sound
 import ../speech
 import ./figure { Mood }
 import ./lane { Lane }
 import ./sky { Backdrop, Stars, daylight }
 
 const time_to_think = 900ms
+const time_to_balance = 120ms
+const time_to_recover = 550ms
 
 pub view Scene(lesson: Lesson, misunderstandings: [Misunderstanding]) {
   var hop = at_the_start
@@ -23,16 +26,23 @@ pub view Scene(lesson: Lesson, misunderstandings: [Misunderstanding]) {
 
     (@hop, @reached, @mood) = (at_the_start, 0, :pondering)
     await sleep(time_to_think)
-    for next in hops_through(@steps) {
-      (@hop, @mood) = (next, :confident)
-      await sleep(next.time())
-      @reached = next.to
-      is_splash = @steps.get(next.to - 1) is some(step) and not step.is_allowed
-      if is_splash { @mood = :startled }
-      await sleep(if is_splash { 550ms } else { 120ms })
-    }
-
+    for next in hops_through(@steps) { await make(next) }
     @mood = if lesson.is_learned() { :delighted } else { :sheepish }
+    if lesson.is_learned() { sound.fanfare() }
+  }
+
+  fn make(next: Hop) {
+    (@hop, @mood) = (next, :confident)
+    await sleep(next.time())
+    @reached = next.to
+    if @steps.get(next.to - 1) is some(step) and not step.is_allowed {
+      @mood = :startled
+      sound.splash()
+      await sleep(time_to_recover)
+    } else {
+      sound.landing(next.to)
+      await sleep(time_to_balance)
+    }
   }
 
   <section class="scene" aria-label="The visitor">
