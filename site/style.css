@@ -51,6 +51,10 @@ dialog h2 { color: var(--yellow-chalk) }
 .example .lettering path { stroke-dasharray: 1 2; animation: write 220ms linear backwards }
 @keyframes write { from { stroke-dashoffset: 1.1 } }
 
+@media (min-width: 1640px) and (min-height: 900px) {
+  .page > header, .page > main { zoom: 1.25 }
+}
+
 @media (prefers-reduced-motion: reduce) {
   *, ::before, ::after { animation: none !important; transition: none !important }
 }

@@ -1,8 +1,7 @@
-import test_tabs { browser_only, css, open_tab, wait }
+import test_tabs { css, open_tab, wait }
 import ./helpers { chalk }
 
 test "sound starts off, and with it on he still gets to the finish" with test_tabs {
-  browser_only()
   tab = open_tab("/")
   expect tab.attribute("Sound", "aria-pressed") == "false"
   tab.click("Sound")

@@ -32,7 +32,7 @@ pub fn apology(steps: [Step]) -> Text {
   slip = steps.last_where(step => not step.is_right()) else return "{tally} What a splendid game!"
   name = slip.word.name.upper_ascii()
   if slip.is_landed_on {
-    "{tally} I appear to have trodden in {name}."
+    "{tally} I appear to have trodden on {name}."
   } else {
     "{tally} My apologies to {name}."
   }

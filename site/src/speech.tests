@@ -14,7 +14,7 @@ test "he owns up to his last slip" {
   right = Step { word: :ant, is_allowed: true, is_landed_on: true }
   splash = Step { word: :soup, is_allowed: false, is_landed_on: true }
   miss = Step { word: :owl, is_allowed: true, is_landed_on: false }
-  expect apology([miss, splash, right]) == "1 of 3 right. I appear to have trodden in SOUP."
+  expect apology([miss, splash, right]) == "1 of 3 right. I appear to have trodden on SOUP."
   expect apology([right, miss, right]) == "2 of 3 right. My apologies to OWL."
   expect apology([right]) == "1 of 1 right. What a splendid game!"
 }

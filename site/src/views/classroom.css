@@ -26,3 +26,16 @@
 .secret strong { color: var(--yellow-chalk) }
 
 aside { grid-area: notes; display: grid; align-content: start; gap: 12px }
+
+@media (max-width: 1100px) {
+  .pavement { grid-template: "secret notes" auto "court notes" auto "words notes" 1fr / minmax(0, 1fr) 240px }
+}
+
+@media (max-width: 760px) {
+  .pavement { display: flex; flex-direction: column; padding-bottom: 12px }
+  .rule { font-size: 16px }
+  .goal { font-size: 13px }
+
+  /* The report would be far below the word that was just picked, so it waits at the window's foot. */
+  aside.learned { position: sticky; bottom: 0; z-index: 2; gap: 6px; padding: 8px 0; background: var(--asphalt) }
+}

@@ -65,7 +65,7 @@ pub view Classroom(topic: Topic, number: Int? = none, children: view()) {
         hinted={@hint?.word()}
         on.choose={choose(value)}
       />
-      <aside>
+      <aside class.learned={@lesson.is_learned()}>
         if @lesson.is_learned() {
           <Report topic={topic} lesson={@lesson}>children()</Report>
         } else {
@@ -95,7 +95,7 @@ view Secret(topic: Topic, number: Int?, best: Int?) {
       "Your secret: a word is allowed " <strong>{topic.secret.phrase()}</strong> "."
     </p>
     <p class="goal">
-      "You can't tell him, so pick words to chalk as examples. It can be done with {topic.fewest}."
+      "Teach the visitor by example: pick words to chalk. It can be done with {topic.fewest}."
     </p>
   </section>
 }

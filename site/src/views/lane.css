@@ -55,5 +55,5 @@
 @keyframes arrive { from { opacity: 0; scale: .3; translate: 0 -110px } }
 
 .dome { fill: #bfe8ff; opacity: .75 }
-.hull { fill: #9aa3c4 }
+.hull { fill: #6a6fa8 }
 .portholes { stroke: var(--yellow-chalk); stroke-width: 5; stroke-linecap: round }

@@ -11,6 +11,7 @@
 h1 { margin: 0; color: var(--yellow-chalk); font-size: 18px }
 nav { display: flex; gap: 3px; margin-left: auto }
 .tools { display: flex; gap: 2px }
+.tools button { color: var(--chalk) }
 
 nav a {
   display: grid;
@@ -31,3 +32,10 @@ nav a {
 
 nav a:hover { border-color: var(--chalk) }
 nav a[aria-current] { border-color: var(--yellow-chalk); color: var(--yellow-chalk); font-weight: 700 }
+
+@media (max-width: 1100px) {
+  .masthead { gap: 2px 8px }
+  h1 { flex: 1; min-width: 0 }
+  nav { order: 1; width: 100% }
+  nav a { flex: 1; width: auto; --hats-width: 21px }
+}

@@ -59,3 +59,28 @@
   color: #66607a;
   font-size: 15px;
 }
+
+/* He stays in view while the words scroll, if the window is tall enough for both. */
+@media (min-height: 620px) {
+  .scene { position: sticky; top: 0; z-index: 3 }
+  :global(html) { scroll-padding-top: 290px }
+}
+
+/* The bubble keeps one height, or the words below would move just as they're being picked. */
+@media (max-width: 1100px) {
+  .stage { height: clamp(215px, 25vw, 274px) }
+  .bubble { margin: 0; padding: 10px 14px 8px }
+  .greeting { font-size: 15px }
+  .guess { font-size: 17px }
+  .bubble .lead-in, .bubble .apology { margin-top: 4px; font-size: 13px }
+}
+
+@media (max-width: 760px) {
+  .scene { --ground: calc((min(100vw, 520px) - 2 * var(--gutter)) * .12) }
+  .stage { grid-template: 120px auto / 100%; gap: 0; max-width: 520px; height: auto }
+  .bubble { order: -1; align-self: end; z-index: 1; padding: 6px 12px 5px; border-radius: 16px }
+  .bubble::before { top: calc(100% - 1px); right: 30px; left: auto; height: 14px; clip-path: polygon(0 0, 100% 0, 90% 100%) }
+  .greeting { font-size: 14px; line-height: 1.1 }
+  .guess { font-size: 15px; line-height: 1.1 }
+  .bubble .lead-in, .bubble .apology { margin-top: 2px; padding-top: 2px; font-size: 12px; line-height: 1.1 }
+}

@@ -39,3 +39,11 @@
 
 .falling-stars { stroke: var(--yellow-chalk); stroke-width: 3.5; opacity: 0; animation: fall 1.1s ease-in }
 @keyframes fall { from { opacity: 1 } to { translate: -10px 34px; stroke-width: 1 } }
+
+@media (max-width: 1100px) {
+  .town { width: 140%; scale: .72; transform-origin: 0 100% }
+}
+
+@media (max-width: 760px) {
+  .town { width: 223%; scale: .45 }
+}

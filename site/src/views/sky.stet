@@ -60,7 +60,7 @@ pub view Backdrop(daylight: F64) {
       <pattern id="houses" width="420" height="70" patternUnits="userSpaceOnUse">
         <path
           class="roofs"
-          d="M0 70V38L26 18L52 38V30H60V20H68V30H104V44H118V26L140 10L150 17V8H157V22L162 26V52H172C160 30 182 22 190 28C204 18 220 38 206 52H220V34L236 22H276L292 34V46H304V24L318 0L332 24V42H350V32L378 16L406 32V48H420V70Z"
+          d="M0 70V38L26 18L52 38V30H60V20H68V30H104V44H118V26L140 10L150 17V8H157V22L162 26V58H188V50C166 52 170 22 190 22S214 52 193 50V58H220V34L236 22H276L292 34V46H304V24L318 0L332 24V42H350V32L378 16L406 32V48H420V70Z"
         />
         <path
           class="windows"

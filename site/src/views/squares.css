@@ -10,10 +10,10 @@ ol {
   outline: none;
 }
 
-li { position: relative; display: grid; grid-row: var(--row); min-width: 0; margin: 0 }
-.place-0 { grid-column: 2 / span 2 }
-.place-1 { grid-column: 1 / span 2 }
-.place-2 { grid-column: 3 / span 2 }
+li { position: relative; display: grid; grid-area: calc(9 - var(--row)) / var(--side) / auto / span 2; min-width: 0; margin: 0 }
+.place-0 { --side: 2 }
+.place-1 { --side: 1 }
+.place-2 { --side: 3 }
 
 .outline {
   position: absolute;
@@ -47,3 +47,17 @@ li { position: relative; display: grid; grid-row: var(--row); min-width: 0; marg
 .tally { display: flex; align-items: center; gap: 5px; font-size: 11px; line-height: 1.2 }
 .example:hover { background: color-mix(in srgb, var(--tone) 5%, transparent) }
 .example:hover :global(.chalk) { filter: blur(.7px); opacity: .7 }
+
+/* With less room the court lies on its side, and on a phone it folds into three rows. */
+@media (max-width: 1100px) {
+  .court { align-items: end; gap: 2px }
+  ol { grid-template: repeat(4, 22px) / repeat(8, 1fr) }
+  li { grid-area: var(--side) / var(--row) / span 2 }
+  .example { padding: 0 4px; font-size: 14px }
+}
+
+@media (max-width: 600px) {
+  ol { grid-template: repeat(3, 36px) / repeat(4, 1fr) }
+  li { grid-area: auto }
+  .square-number { font-size: 16px }
+}

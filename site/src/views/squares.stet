@@ -16,7 +16,7 @@ pub view Squares(examples: [Example], tallies: [Int], on.rub_out: Word, on.clear
     <ol tabindex="-1">
       for at in 0..square_count {
         // The squares climb the page as they would a pavement: one, then two side by side.
-        <li class="place-{at % 3}" style.--row={8 - (at / 3 * 2 + min(at % 3, 1))}>
+        <li class="place-{at % 3}" style.--row={1 + at / 3 * 2 + min(at % 3, 1)}>
           <svg class="outline" viewBox="0 0 100 44" preserveAspectRatio="none" aria-hidden="true">
             <path d={outlines[(at + at / 3) % outlines.size]}/>
           </svg>

@@ -19,9 +19,9 @@ h3 {
   padding: 0 5px;
   border: 1.5px solid transparent;
   border-radius: 7px;
-  color: color-mix(in srgb, var(--tone) 78%, var(--asphalt));
+  color: color-mix(in srgb, var(--tone) 90%, var(--asphalt));
   font-size: 13px;
-  background: rgb(0 0 0 / .14);
+  background: rgb(0 0 0 / .2);
   cursor: pointer;
   transition: background-color 200ms, color 200ms;
 }
@@ -47,4 +47,9 @@ h3 {
   margin: 0;
   color: var(--faint-chalk);
   font-size: 13px;
+}
+
+@media (max-width: 600px) {
+  .words { grid-template-columns: repeat(auto-fill, minmax(68px, 1fr)) }
+  .word { height: 40px }
 }

@@ -1,0 +1,31 @@
+import test_tabs { css, open_tab, wait }
+import ./helpers { chalk }
+
+with test_tabs
+
+test "the page fits the window, and no square lies on another" {
+  set_time_limit(120s)
+  tab = open_tab("/?lesson=9")
+  tab.resize(each(340, 700, 900, 1280), 800)
+  chalk(tab, "sausage trumpet")
+  expect not tab.overflows_horizontally(css("html"))
+  boxes = List.filled_by(12, at => tab.bounding_box(css(".court li:nth-child({at + 1})")))
+  for at, box in boxes {
+    for other in boxes[..at] {
+      expect (box.x - other.x).abs() > box.width - 1.0 or (box.y - other.y).abs() > box.height - 1.0
+    }
+  }
+}
+
+test "on a phone, the visitor and the report stay in view, and the next lesson starts at the top" {
+  set_time_limit(120s)
+  tab = open_tab("/")
+  tab.resize(390, 700)
+  chalk(tab, "acorn banana wig")
+  expect tab.bounding_box(css(".masthead")).y < 0.0
+  expect tab.bounding_box(css(".scene")).y == 0.0
+  expect tab.bounding_box("Next lesson").y < 660.0
+  tab.click("Next lesson")
+  wait(1s)
+  expect tab.bounding_box(css(".masthead")).y == 0.0
+}
