@@ -42,3 +42,8 @@ test "an address that names no lesson opens the first" {
   tab = open_tab(each("/?lesson=0", "/?lesson=13", "/?lesson=two", "/?lesson="))
   expect tab.texts(css("nav [aria-current]")) == ["1"]
 }
+
+test "no run of clicks and reloads breaks the page" {
+  set_time_limit(120s)
+  open_tab(classic).run_random_steps(80)
+}

@@ -7,6 +7,7 @@ pub const square_count = 12
 // The score is the number of words, so no word may take up two squares.
 pub type Court { pub readonly words: List<Word> }
   claim @words.size <= square_count
+  // allow(slow-guard): there are only twelve squares.
   claim every later in 0..@words.size {
     every earlier in 0..later { @words[earlier] != @words[later] }
   }

@@ -5,6 +5,7 @@ with test_tabs
 
 test "the words are sorted by the secret" {
   tab = open_tab(classic)
+  expect tab.has_text(css(".goal"), "It can be done with 4.")
   expect tab.texts(css(".heap h3")) == ["12 allowed", "48 forbidden"]
   expect tab.texts(css(".allowed .word")).join(" ")
     == "attic balloon bell eel egg kitten muffin noon otter parrot spoon toot"

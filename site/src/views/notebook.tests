@@ -16,6 +16,18 @@ test "the count, the stars and the squares' tallies all add up" {
   expect tab.texts(css(".notebook h2")) == ["143 of 591 misunderstandings left"]
   expect tab.texts(css(".tally")) == ["389 ★", "59 ★"]
   expect star_count(tab) == 143
+  expect (tab.attribute(css(".falling-stars"), "d") else "").bytes.count(byte => byte == 'M') == 59
+  expect tab.has_text(css(".more"), "…and 138 more.")
+}
+
+test "the list runs out as the last misunderstandings go" {
+  tab = open_tab("/?lesson=1")
+  chalk(tab, "acorn")
+  expect tab.texts(css(".notebook li")) == ["if it would fit under my hat"]
+  expect tab.texts(css(".more")) == ["Pick one to mark the words that rule it out."]
+  chalk(tab, "sofa")
+  expect tab.texts(css(".notebook h2")) == ["1 of 8 misunderstandings left"]
+  expect tab.is_visible("His guess is the last one. Any word with a yellow dot will do it.")
 }
 
 test "he really does try the next one on the list" {

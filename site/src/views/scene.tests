@@ -18,6 +18,11 @@ test "he lands on what he could eat, and each square tells the truth once he's p
     == ["balloon: allowed, missed me", "egg: allowed, hop", "onion", "kitten", "giraffe"]
   wait(500ms)
   expect test_squares(tab)[2] == "onion: forbidden, splosh"
+
+  // He has come from the second square to the third, whose middles are at 264 and 380.
+  expect tab.attribute(css(".hopper"), "style") is some(style)
+    and style.contains("--from: 264px")
+    and style.contains("--to: 380px")
   expect tab.count(css(".mood-startled")) == 1 and tab.count(css(".puddle")) == 1
   wait(2s)
   expect test_squares(tab)[3..] == ["kitten: allowed, missed me", "giraffe: forbidden, skip"]
