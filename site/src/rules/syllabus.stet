@@ -10,6 +10,7 @@ pub fn Topic.new(title: Str, secret: Rule) -> Topic {
   Topic { title, secret, fewest: shortest_lesson(misunderstandings_of(secret)).size }
 }
 
+// As a constant, this is searched when the site is built, and not each time that it loads.
 pub const syllabus: List<Topic> = [
   Topic("First steps", :just(has(:vowel_first))),
   Topic("Seeing double", :just(has(:double))),

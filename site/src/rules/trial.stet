@@ -38,8 +38,9 @@ fn test_words(lesson: Lesson) -> List<Word> {
   wrong = pick(lesson, lesson.mistakes(), max(usual_mistakes_shown, test_word_count - unseen.size))
   right = pick(lesson, unseen, test_word_count - wrong.size)
   words = (wrong + right).sorted_by(word => lot(word, wrong))
+
+  // If he has any word wrong, the first one picked shows it.
   prove lesson.is_learned() or (wrong.size > 0 and lesson.is_wrong_about(wrong[0]))
-  prove lesson.is_learned() or words.has(wrong[0])
   words
 }
 

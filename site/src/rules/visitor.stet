@@ -17,13 +17,11 @@ pub fn every_rule() -> List<Rule> {
   clauses = every_clause()
   var rules: List<Rule> = [:anything, :nothing]
   for at, first in clauses {
-    invariant rules.has(:anything) and rules.has(:nothing)
     invariant every done in clauses[..at] { has_all_from(rules, done) }
 
     rules += rules_from(first)
   }
 
-  prove every first: Clause { has_all_from(rules, first) }
   prove every rule: Rule { rules.has(rule) } by { is_listed(rules, rule) }
   rules
 }

@@ -4,8 +4,8 @@ import ../progress
 import ../rules/lesson { Lesson }
 import ../rules/misunderstandings { misunderstandings_of, ruled_out_by_each }
 import ../rules/plan
-import ../rules/slate { Move }
 import ../rules/rule { Rule }
+import ../rules/slate { Move }
 import ../rules/syllabus { Topic }
 import ../rules/words { Word }
 import ./hint { HintBox }
