@@ -1,4 +1,4 @@
-import test_tabs { css, open_tab }
+import test_tabs { css, open_tab, wait }
 import ./helpers { chalk, classic, guess, squares }
 
 with test_tabs
@@ -36,6 +36,15 @@ test "a rule in his own words counts, if it agrees on every word" {
   expect guess(tab)
     == "A word is allowed if it starts and ends with the same letter and it wouldn't fit under my hat."
   expect tab.is_visible("He puts it his own way, but you two agree on all 60 words.")
+}
+
+test "another lesson starts afresh, with no hint and no test words done" {
+  tab = open_tab("/")
+  tab.click("Hint")
+  wait(7s)
+  expect tab.count(css(".hinted")) == 1 and tab.count(css(".passed")) == 5
+  tab.click("Lesson 2: Seeing double")
+  expect tab.count(css(".hinted")) == 0 and tab.count(css(".passed")) == 0
 }
 
 test "an address that names no lesson opens the first" {

@@ -16,6 +16,7 @@ test "each word goes in the next square with its true label, and he guesses agai
   expect guess(tab) == "A word is allowed no matter what."
   chalk(tab, "muffin sofa")
   expect squares(tab) == ["muffin", "sofa"]
+  expect tab.texts(css(".word[aria-pressed=true]")) == ["muffin", "sofa"]
   expect tab.is_visible("Rub out muffin, allowed") and tab.is_visible("Rub out sofa, forbidden")
   expect guess(tab) == "A word is allowed if I could eat it."
 }

@@ -77,7 +77,7 @@
 
 @media (max-width: 760px) {
   .scene { --ground: calc((min(100vw, 520px) - 2 * var(--gutter)) * .12) }
-  .stage { grid-template: 120px auto / 100%; gap: 0; max-width: 520px; height: auto }
+  .stage { grid-template: 128px auto / 100%; gap: 0; max-width: 520px; height: auto }
   .bubble { order: -1; align-self: end; z-index: 1; padding: 6px 12px 5px; border-radius: 16px }
   .bubble::before { top: calc(100% - 1px); right: 30px; left: auto; height: 14px; clip-path: polygon(0 0, 100% 0, 90% 100%) }
   .greeting { font-size: 14px; line-height: 1.1 }
