@@ -69,7 +69,7 @@ view Hopper(hop: Hop, mood: Mood) {
     class.somersault={hop.length() >= 4}
     style.--from="{x_of(hop.from)}px"
     style.--to="{x_of(hop.to)}px"
-    style.--height="{-26 - 9 * hop.length()}px"
+    style.--height="{-28 - 7 * hop.length()}px"
     style.--time="{hop.time().ms()}ms"
   >
     <path class="beam" d="M-12 -150H12L44 4Q0 14 -44 4Z"/>
