@@ -26,7 +26,9 @@ pub fn Court.chalk(edit self, word: Word) {
   if not @words.has(word) and not @is_full() { @words.push(word) }
 }
 
+// The other words close up, and stay in their order.
 pub fn Court.rub_out(edit self, word: Word) {
+  claim @words == (old @words).filter(other => other != word)
   claim every other: Word {
     @words.has(other) == (other != word and old @words.has(other))
   }

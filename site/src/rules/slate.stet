@@ -14,6 +14,18 @@ pub fn Slate.new() -> Slate { Slate {} }
 pub type Move = chalk(Word) | rub_out(Word) | wash
 
 pub fn Slate.play(edit self, secret: Rule, move: Move) {
+  // A move does what it says to the twelve squares, and nothing more.
+  spec before = old @court.words
+  claim match move {
+    :chalk(word) => if before.has(word) or before.size == 12 {
+      @court.words == before
+    } else {
+      @court.words == before + [word]
+    }
+    :rub_out(word) => @court.words == before.filter(other => other != word)
+    :wash => @court.words.is_empty()
+  }
+
   // Only a lesson that succeeds is scored, and the best score is never lost.
   claim if Lesson(secret, @court.words).is_learned() {
     @best == some(min(@court.words.size, (old @best) else @court.words.size))
