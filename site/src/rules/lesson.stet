@@ -17,6 +17,10 @@ pub type Lesson {
   claim every other: Rule {
     if fits(other, @examples) { @guess.fuss() <= other.fuss() }
   }
+  // If another that fits them is just as simple, it's later in the fixed order.
+  claim every other: Rule {
+    if fits(other, @examples) { @guess == other or @guess.comes_before(other) }
+  }
 
 // The lesson in which these words have been chalked.
 pub fn Lesson.new(secret: Rule, words: [Word]) -> Lesson {

@@ -55,6 +55,28 @@ pub fn Rule.fuss(self) -> Int {
   }
 }
 
+// The fixed order that settles ties. Clauses go as the table of features does, and then their
+// opposites do.
+pub spec fn Clause.place(self) -> Int {
+  Int(@feature) + if @is_wanted { 0 } else { Feature.all.size }
+}
+
+// Rules go by their first clause, then alone before "and" before "or", and then by their second.
+pub spec fn Rule.place(self) -> (Int, Int, Int) {
+  match self {
+    :anything => (-2, 0, 0)
+    :nothing => (-1, 0, 0)
+    :just(clause) => (clause.place(), 0, 0)
+    :both(first, second) => (first.place(), 1, second.place())
+    :either(first, second) => (first.place(), 2, second.place())
+  }
+}
+
+// The visitor thinks of the simpler rule first, and of the earlier one if they're equally simple.
+pub spec fn Rule.comes_before(self, other: Rule) -> Bool {
+  @fuss() < other.fuss() or (@fuss() == other.fuss() and @place() < other.place())
+}
+
 pub fn Clause.phrase(self) -> Str {
   if @is_wanted { @feature.phrase } else { @feature.opposite }
 }
@@ -87,6 +109,7 @@ pub fn Rule.code(self) -> Text {
 
 pub fn every_clause() -> List<Clause> {
   claim every clause: Clause { result.has(clause) }
+  claim every at, clause in result { clause.place() == at }
 
   Feature.all.map(has) + Feature.all.map(lacks)
 }
