@@ -36,6 +36,8 @@ pub table Feature | fuss: u8 | phrase: Str                               | oppos
 pub fn Feature.is_spelling(self) -> Bool { self is not (:food | :animal | :small | :noisy) }
 
 pub fn Feature.is_in(self, word: Word) -> Bool {
+  claim never panics
+
   letters = word.name.bytes
   (first, last) = (letters[0], letters[letters.size - 1])
   match self {

@@ -1,4 +1,3 @@
-import ./lesson { Lesson }
 import ./rule { has, lacks }
 
 const ends_in_vowel = Rule.just(has(:vowel_last))
