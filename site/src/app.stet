@@ -5,7 +5,8 @@ import widgets/toasts
 import widgets/tooltips
 import ./progress
 import ./rules/secrets { secret_with_code }
-import ./rules/syllabus { Topic, syllabus }
+import ./rules/syllabus { syllabus }
+import ./rules/topic { Topic }
 import ./views/classroom { Classroom }
 import ./views/masthead { Masthead }
 import ./views/own_rule { OwnRule }

@@ -25,6 +25,7 @@ pub type Lesson {
 // The lesson in which these words have been chalked.
 pub fn Lesson.new(secret: Rule, words: [Word]) -> Lesson {
   claim result.secret == secret and result.words() == words
+  claim never panics
 
   examples = words.map(word => Example { word, is_allowed: secret.allows(word) })
   guess = guess_from(examples) else panic("the secret itself fits truthful examples")

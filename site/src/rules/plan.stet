@@ -1,12 +1,21 @@
 // Finds the shortest lessons. A lesson succeeds once each misunderstanding has one of its mistakes
 // in the squares, so this is a search for the smallest set of words that meets them all.
-import ./misunderstandings { Misunderstanding }
+import ./misunderstandings { Misunderstanding, are_ruled_out }
 import ./word_set { WordSet }
 import ./words { Word }
 
 // No other list of words rules them all out with fewer.
 pub fn shortest_lesson(all: [Misunderstanding]) -> List<Word> {
+  claim are_ruled_out(all, result)
+  claim every other: List<Word> {
+    if are_ruled_out(all, other) { result.size <= other.size }
+  }
+
   for limit in 0..=Word.all.size {
+    invariant every other: List<Word> {
+      if are_ruled_out(all, other) { limit <= other.size }
+    }
+
     if finish(all, [], limit) is some(words) { return words }
   }
 
@@ -15,23 +24,93 @@ pub fn shortest_lesson(all: [Misunderstanding]) -> List<Word> {
 
 // At most `limit` more words that would complete a lesson, or none if there are no such words.
 fn finish(all: [Misunderstanding], chalked: [Word], limit: Int) -> List<Word>? {
+  proved require limit >= 0
+  claim match result {
+    some(rest) => rest.size <= limit
+      and are_ruled_out(all, chalked + rest)
+      and every word in rest { not chalked.has(word) }
+    none => every rest: List<Word> {
+      if are_ruled_out(all, chalked + rest) { rest.size > limit }
+    }
+  }
+
   search(all.filter(it => it.survives(chalked)).map(it => it.mistakes), limit)
+}
+
+spec fn are_met(sets: [WordSet], words: [Word]) -> Bool {
+  every set in sets {
+    any word in words { set.has(word) }
+  }
+}
+
+spec fn needs_more_than(sets: [WordSet], limit: Int) -> Bool {
+  every words: List<Word> {
+    if are_met(sets, words) { words.size > limit }
+  }
 }
 
 // Some word of the smallest set has to be chosen, so trying each of those misses nothing. Once a
 // word has led nowhere, it's dropped from all of the sets.
 fn search(take sets: List<WordSet>, limit: Int) -> List<Word>? {
+  proved require limit >= 0
+  claim if result is some(words) {
+    words.size <= limit and are_met(sets, words) and every word in words {
+      any set in sets { set.has(word) }
+    }
+  }
+
+  claim if result is none { needs_more_than(sets, limit) }
+
   smallest = sets.min_by(set => set.size()) else return some([])
   if limit <= 0 { return none }
 
   var tried = WordSet.of([])
-  for word in smallest.words() {
+  choices = smallest.words()
+  for at, word in choices {
+    invariant every done in choices[..at] { tried.has(done) }
+    invariant leads_nowhere(sets, tried, limit)
+
     unmet = sets.filter(set => not set.has(word)).map(set => set.without(tried))
+    spec searched = unmet
     if search(unmet, limit - 1) is some(rest) { return [word] + rest }
+    prove every words: List<Word> {
+      if words.size <= limit and are_met(sets, words) { not words.has(word) }
+    } by {
+      can_be_dropped(sets, tried, word, searched, limit, words)
+    }
+
     tried.add(word)
   }
 
   none
+}
+
+// No list of at most `limit` words that meets the sets has one of those that were tried.
+spec fn leads_nowhere(sets: [WordSet], tried: WordSet, limit: Int) -> Bool {
+  every words: List<Word> {
+    if words.size <= limit and are_met(sets, words) {
+      every word in words { not tried.has(word) }
+    }
+  }
+}
+
+proof fn can_be_dropped(
+  sets: [WordSet],
+  tried: WordSet,
+  word: Word,
+  unmet: [WordSet],
+  limit: Int,
+  words: List<Word>,
+) {
+  require unmet == sets.filter(set => not set.has(word)).map(set => set.without(tried))
+  require needs_more_than(unmet, limit - 1) and leads_nowhere(sets, tried, limit)
+  require words.size <= limit and are_met(sets, words)
+  claim not words.has(word)
+
+  others = words.filter(other => other != word)
+  prove every other in words { not tried.has(other) }
+  prove are_met(unmet, others)
+  prove others.size > limit - 1
 }
 
 pub type Hint = chalk(Word) | rub_out(Word)
@@ -43,7 +122,7 @@ pub fn Hint.word(self) -> Word {
 }
 
 // The next step toward a lesson of only `fewest` words, or none if that's what is chalked.
-pub fn hint(all: [Misunderstanding], chalked: [Word], fewest: Int) -> Hint? {
+pub fn hint(all: [Misunderstanding], chalked: [Word], fewest: Size) -> Hint? {
   for at, word in chalked {
     kept = chalked[..=at]
     if kept.size > fewest or finish(all, kept, fewest - kept.size) is none { return :rub_out(word) }

@@ -1,14 +1,6 @@
 // The twelve lessons, from the easiest to the hardest.
-import ./misunderstandings { misunderstandings_of }
-import ./plan { shortest_lesson }
-import ./rule { Rule, has, lacks }
-
-// `fewest` is the number of words in the shortest lesson that teaches the secret.
-pub data Topic { title: Text, secret: Rule, fewest: Int }
-
-pub fn Topic.new(title: Str, secret: Rule) -> Topic {
-  Topic { title, secret, fewest: shortest_lesson(misunderstandings_of(secret)).size }
-}
+import ./rule { has, lacks }
+import ./topic { Topic }
 
 // As a constant, this is searched when the site is built, and not each time that it loads.
 pub const syllabus: List<Topic> = [
@@ -25,10 +17,3 @@ pub const syllabus: List<Topic> = [
   Topic("Neither, nor", :both(lacks(:has_e), lacks(:double))),
   Topic("The final exam", :either(has(:short), has(:mirror))),
 ]
-
-pub const most_hats = 3
-
-// How many times the visitor tips his hat for a lesson that succeeded.
-pub fn Topic.hats_for(self, word_count: Int) -> Int {
-  if word_count <= @fewest { most_hats } else if word_count <= @fewest + 2 { 2 } else { 1 }
-}

@@ -6,7 +6,7 @@ import ../rules/misunderstandings { misunderstandings_of, ruled_out_by_each }
 import ../rules/plan
 import ../rules/rule { Rule }
 import ../rules/slate { Move }
-import ../rules/syllabus { Topic }
+import ../rules/topic { Topic }
 import ../rules/words { Word }
 import ./hint { HintBox }
 import ./notebook { Notebook }

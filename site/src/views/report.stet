@@ -1,6 +1,6 @@
 // The report on a lesson that has succeeded.
 import ../rules/lesson { Lesson }
-import ../rules/syllabus { Topic, most_hats }
+import ../rules/topic { Topic, most_hats }
 import ../rules/words { Word }
 import ./chalk { Chalk }
 
