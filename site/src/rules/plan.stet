@@ -123,11 +123,69 @@ pub fn Hint.word(self) -> Word {
 
 // The next step toward a lesson of only `fewest` words, or none if that's what is chalked.
 pub fn hint(all: [Misunderstanding], chalked: [Word], fewest: Size) -> Hint? {
+  // A word to chalk is a new one, and keeps such a lesson within reach.
+  claim if result is some(:chalk(word)) {
+    not chalked.has(word) and is_on_track(all, chalked + [word], fewest)
+  }
+
+  // A word to rub out is the first that put it out of reach.
+  claim if result is some(:rub_out(word)) {
+    any at in 0..chalked.size {
+      chalked[at] == word
+        and (at == 0 or is_on_track(all, chalked[..at], fewest))
+        and not is_on_track(all, chalked[..at + 1], fewest)
+    }
+  }
+
+  // If there is such a lesson, the hints stop there and nowhere else.
+  claim if is_on_track(all, [], fewest) {
+    (result is none) == (are_ruled_out(all, chalked) and chalked.size <= fewest)
+  }
+
   for at, word in chalked {
+    invariant at == 0 or is_on_track(all, chalked[..at], fewest)
+
     kept = chalked[..=at]
+    proof start_is_on_track(all, chalked, at + 1, fewest)
     if kept.size > fewest or finish(all, kept, fewest - kept.size) is none { return :rub_out(word) }
   }
 
   rest = try finish(all, chalked, fewest - chalked.size)
-  :chalk(try rest.first())
+  word = try rest.first()
+  proof can_take_first(all, chalked, rest, fewest)
+  :chalk(word)
+}
+
+// More words could rule out the rest, with no more than `fewest` in all.
+spec fn is_on_track(all: [Misunderstanding], chalked: [Word], fewest: Int) -> Bool {
+  any rest: List<Word> { is_finished_by(all, chalked, rest, fewest) }
+}
+
+spec fn is_finished_by(
+  all: [Misunderstanding],
+  chalked: [Word],
+  rest: [Word],
+  fewest: Int,
+) -> Bool {
+  chalked.size + rest.size <= fewest and are_ruled_out(all, chalked + rest)
+}
+
+proof fn start_is_on_track(all: [Misunderstanding], chalked: [Word], count: Int, fewest: Int) {
+  require 0 <= count <= chalked.size
+  claim if are_ruled_out(all, chalked) and chalked.size <= fewest {
+    is_on_track(all, chalked[..count], fewest)
+  }
+
+  prove chalked[..count] + chalked[count..] == chalked
+  prove if are_ruled_out(all, chalked) and chalked.size <= fewest {
+    is_finished_by(all, chalked[..count], chalked[count..], fewest)
+  }
+}
+
+proof fn can_take_first(all: [Misunderstanding], chalked: [Word], rest: [Word], fewest: Int) {
+  require rest.size > 0 and is_finished_by(all, chalked, rest, fewest)
+  claim is_on_track(all, chalked + [rest[0]], fewest)
+
+  prove chalked + [rest[0]] + rest[1..] == chalked + rest
+  prove is_finished_by(all, chalked + [rest[0]], rest[1..], fewest)
 }
