@@ -8,8 +8,25 @@ pub const at_the_start = Hop { from: 0, to: 0 }
 
 // He lands on each word that he thinks is allowed, and leaps over the rest.
 pub fn hops_through(steps: [Step]) -> List<Hop> {
+  claim every at, step in steps {
+    step.is_landed_on == any hop in result { hop.to == at + 1 }
+  }
+
+  // He goes forward from the start to the finish, and takes off from where he last came down.
+  claim result.size > 0 and result[0].from == 0 and result[result.size - 1].to == steps.size + 1
+  claim every hop in result { hop.from < hop.to }
+  claim every at in 1..result.size { result[at].from == result[at - 1].to }
+
   var hops = List<Hop>(), from = 0
   for at, step in steps {
+    invariant from <= at and from == (hops.last()?.to else 0)
+    invariant every hop in hops { hop.from < hop.to <= at }
+    invariant hops.size == 0 or hops[0].from == 0
+    invariant every i in 1..hops.size { hops[i].from == hops[i - 1].to }
+    invariant every i in 0..at {
+      steps[i].is_landed_on == any hop in hops { hop.to == i + 1 }
+    }
+
     if not step.is_landed_on { continue }
     hops.push(Hop { from, to: at + 1 })
     from = at + 1
