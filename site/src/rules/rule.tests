@@ -1,3 +1,6 @@
+import ./english { words_allowed }
+import ./visitor { every_rule }
+
 fn allowed_by(rule: Rule) -> Text {
   Word.all.filter(word => rule.allows(word)).map(word => word.name).join(" ")
 }
@@ -22,4 +25,22 @@ test "rules agree by the words that they allow, and not by their phrasing" {
   expect mirror.agrees_with(:both(has(:same_ends), lacks(:long)))
   expect not mirror.agrees_with(:just(has(:same_ends)))
   expect Rule.anything.agrees_with(:either(has(:has_a), lacks(:has_a)))
+}
+
+test "every rule allows just the words that its phrase says it does" {
+  set_time_limit(120s)
+  rules = every_rule()
+  expect rules.size == 2 + 52 + 2 * 52 * 52
+  misleading = rules.filter(rule => {
+    words_allowed(rule.phrase()) != Word.all.filter(word => rule.allows(word))
+  })
+
+  expect misleading.first().map(rule => rule.phrase()) is none
+}
+
+// A link or a save names a secret by its code, and the player knows it by its phrase.
+test "no two rules have the same code, or the same phrase" {
+  rules = every_rule()
+  expect Set.of(rules.map(rule => rule.code())).size == rules.size
+  expect Set.of(rules.map(rule => rule.phrase())).size == rules.size
 }
