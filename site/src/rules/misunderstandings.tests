@@ -1,3 +1,4 @@
+import ./plain_game { PlainVisitor }
 import ./rule { has, lacks }
 
 const ends_in_vowel = Rule.just(has(:vowel_last))
@@ -35,5 +36,16 @@ test "the first survivor is the visitor's guess" (secret: Rule, words: List<Word
   match misunderstandings_of(secret).first_where(it => it.survives(words)) {
     some(first) => expect first.rule == lesson.guess and not lesson.is_learned()
     none => expect lesson.is_learned()
+  }
+}
+
+test "a plain visitor has the same guess, and as many left" (secret: Rule, words: List<Word>) {
+  set_time_limit(120s)
+  plain = PlainVisitor(secret.phrase())
+  all = misunderstandings_of(secret)
+  for count in 0..=min(words.size, 12) {
+    chalked = words[..count]
+    expect Lesson(secret, chalked).guess.phrase() == plain.guess(chalked)
+    expect all.count(it => it.survives(chalked)) == plain.misunderstandings_left(chalked)
   }
 }

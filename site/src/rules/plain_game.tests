@@ -1,0 +1,68 @@
+// The game as the help describes it, played slowly and from the phrases. It shares the tables of
+// words and features with the real one, and nothing else.
+import ./english { words_allowed }
+import ./features { Feature }
+import ./words { Word }
+
+// `mistakes` has a bit for each word on which the phrase and the secret disagree.
+data Idea { phrase: Text, mistakes: u64 }
+
+// All that he might say, in the order that he thinks of it, up to the first that's right.
+pub type PlainVisitor { ideas: List<Idea> }
+
+pub fn PlainVisitor.new(secret: Str) -> PlainVisitor {
+  var ideas = List<Idea>()
+  for phrase in phrases_by_fuss() {
+    mistakes = bits(words_allowed(phrase)) ^ bits(words_allowed(secret))
+    ideas.push(Idea { phrase, mistakes })
+    if mistakes == 0 { break }
+  }
+
+  PlainVisitor { ideas }
+}
+
+fn phrases_by_fuss() -> List<Text> {
+  clauses = Feature.all.map(it => (it.phrase, Int(it.fuss)))
+    + Feature.all.map(it => (it.opposite, Int(it.fuss) + 1))
+  var all: List<(Text, Int)> = [("no matter what", 0), ("under no circumstances", 0)]
+  for (first, fuss) in clauses {
+    all.push(("if {first}", fuss))
+    for (second, more) in clauses { all.push(("if {first} and {second}", fuss + 3 + more)) }
+    for (second, more) in clauses { all.push(("if {first} or {second}", fuss + 4 + more)) }
+  }
+
+  all.sorted_by(it => it.1).map(it => it.0)
+}
+
+fn bits(words: [Word]) -> u64 {
+  var all: u64 = 0
+  for word in words { all |= u64(1) << Int(word) }
+  all
+}
+
+fn PlainVisitor.first_fit(self, chalked: u64) -> read Idea {
+  @ideas.first_where(idea => (idea.mistakes & chalked) == 0) else panic("the secret fits")
+}
+
+pub fn PlainVisitor.guess(self, chalked: [Word]) -> Text { @first_fit(bits(chalked)).phrase }
+
+pub fn PlainVisitor.misunderstandings_left(self, chalked: [Word]) -> Int {
+  shown = bits(chalked)
+  Set.of(@ideas.map(idea => idea.mistakes).filter(it => it != 0 and (it & shown) == 0)).size
+}
+
+// Tries every choice of one word, then of two, and so on.
+pub fn PlainVisitor.fewest_words(self) -> Int {
+  var count = 0
+  while not @can_learn(0, count, 0) { count += 1 }
+  count
+}
+
+fn PlainVisitor.can_learn(self, chalked: u64, more: Int, from: Int) -> Bool {
+  if more == 0 { return @first_fit(chalked).mistakes == 0 }
+  for at in from..Word.all.size {
+    if @can_learn(chalked | (u64(1) << at), more - 1, at + 1) { return true }
+  }
+
+  false
+}
