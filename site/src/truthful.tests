@@ -1,0 +1,155 @@
+// Plays the page beside the plain game, which is told only the secret's phrase as the page shows
+// it.
+import random
+import test_tabs { BrowserTab, css, open_tab, wait }
+import ./helpers { chalk, guess, squares }
+import ./rules/english { words_allowed }
+import ./rules/plain_game { PlainVisitor }
+import ./rules/words { Word }
+import ./views/handwriting { mark_in, writing_in }
+
+with test_tabs
+
+fn secret_shown(tab: BrowserTab) -> Text { tab.texts(css(".secret strong")).join("") }
+
+fn names(words: [Word]) -> List<Text> { words.map(word => Text(word.name)) }
+
+fn expect_true_squares(tab: BrowserTab, chalked: [Word]) {
+  allowed = words_allowed(secret_shown(tab))
+  expect tab.texts(css(".heap.allowed .word")) == names(allowed)
+  expect tab.texts(css(".heap.forbidden .word"))
+    == names(Word.all.filter(word => not allowed.has(word)))
+  expect squares(tab) == names(chalked)
+  for at, word in chalked {
+    (label, mark) = if allowed.has(word) { ("allowed", "✓") } else { ("forbidden", "✗") }
+    square = ".court li:nth-child({at + 1}) .{label}"
+    expect mark_in(tab, square) == mark and writing_in(tab, square) == word.name
+    expect tab.is_visible("Rub out {word.name}, {label}")
+  }
+}
+
+fn expect_true_visitor(tab: BrowserTab, plain: PlainVisitor, chalked: [Word]) {
+  expect guess(tab) == "A word is allowed {plain.guess(chalked)}."
+  (allowed, guessed) = (words_allowed(secret_shown(tab)), words_allowed(plain.guess(chalked)))
+  expect tab.texts(css(".word:has(.dot.mistaken)")).sorted()
+    == names(Word.all.filter(word => allowed.has(word) != guessed.has(word)))
+  expect tab.is_visible(css(".report")) == (allowed == guessed)
+  if allowed != guessed {
+    expect tab.texts(css(".notebook h2 strong"))
+      == [plain.misunderstandings_left(chalked).with_commas()]
+  }
+}
+
+table caption(is_allowed: Bool, is_guessed: Bool) -> Str {
+  true  | true  => "hop"
+  true  | false => "missed me"
+  false | true  => "splosh"
+  false | false => "skip"
+}
+
+fn expect_true_lane(tab: BrowserTab, guess_phrase: Str) {
+  wait(8s)
+  (allowed, guessed) = (words_allowed(secret_shown(tab)), words_allowed(guess_phrase))
+  for place in 1..=5 {
+    square = ".lane > :nth-child({place})"
+    word = Word.from_name(writing_in(tab, "{square} .test-word")) else panic("it isn't a word")
+    expect writing_in(tab, "{square} .caption") == caption(allowed.has(word), guessed.has(word))
+  }
+
+  expect tab.has_text(css(".apology"), "5 of 5 right.") == (allowed == guessed)
+}
+
+// Makes the same choice on the page and in `chalked`, which is what its squares should hold.
+fn pick(tab: BrowserTab, edit chalked: List<Word>, word: Word) {
+  chalk(tab, word.name)
+  if chalked.has(word) {
+    chalked.retain(other => other != word)
+  } else if chalked.size < 12 {
+    chalked.push(word)
+  }
+}
+
+fn follow_hint(tab: BrowserTab, edit chalked: List<Word>) {
+  tab.click("Hint")
+  word = Word.from_name(tab.texts(css(".hinted")).join(" ")) else panic("one word should be ringed")
+  pick(tab, edit chalked, word)
+}
+
+// A game takes seconds, so there's one seeded game for each lesson, and not hundreds.
+test "through a game of random moves, the page tells the truth" {
+  set_time_limit(120s)
+  number = each(1..=12)
+  var dice = random.new(number), chalked = List<Word>()
+  tab = open_tab("/?lesson={number}")
+  plain = PlainVisitor(secret_shown(tab))
+  for _ in 0..24 {
+    match dice.below(20) {
+      0 => tab.reload()
+      1 if not chalked.is_empty() => {
+        tab.click("Wash it all away")
+        chalked.clear()
+      }
+      2 | 3 if not chalked.is_empty() => {
+        at = dice.below(chalked.size)
+        tab.click(css(".court li:nth-child({at + 1}) .example"))
+        _ = chalked.remove(at)
+      }
+      4 | 5 if tab.is_visible("Hint") => follow_hint(tab, edit chalked)
+      else => pick(tab, edit chalked, Word.all[dice.below(Word.all.size)])
+    }
+
+    expect_true_squares(tab, chalked)
+    expect_true_visitor(tab, plain, chalked)
+  }
+
+  expect_true_lane(tab, plain.guess(chalked))
+}
+
+// Follows the hints to the end, which should take just `fewest` words.
+fn expect_taught_with(tab: BrowserTab, plain: PlainVisitor, fewest: Int) {
+  expect tab.has_text(css(".goal"), "It can be done with {fewest}.")
+  var chalked = List<Word>()
+  for _ in 0..fewest {
+    expect_true_visitor(tab, plain, chalked)
+    follow_hint(tab, edit chalked)
+  }
+
+  expect_true_squares(tab, chalked)
+  expect_true_visitor(tab, plain, chalked)
+  expect_true_lane(tab, plain.guess(chalked))
+  expect tab.texts(css(".score")) == ["Taught with {fewest} words. It can't be done with fewer."]
+  expect tab.count(css(".report .earned")) == 3
+}
+
+test "each lesson shows its true fewest, and can be taught with that many" {
+  set_time_limit(5m)
+  tab = open_tab("/?lesson={each(1..=12)}")
+  plain = PlainVisitor(secret_shown(tab))
+  expect_taught_with(tab, plain, plain.fewest_words())
+}
+
+test "so does each of a run of made-up secrets" {
+  set_time_limit(5m)
+  tab = open_tab("/")
+  var figures = List<Int>()
+  for (first, joint, second) in [
+    ("it has at least six letters", "and", "it has at least five letters"),
+    ("it starts with a letter from N to Z", "or", "it starts with a letter from N to Z"),
+    ("it has no R", "and", "it has a T"),
+    ("it has an odd number of letters", "or", "it has a U"),
+  ] {
+    tab.click("Make up a secret")
+    tab.type("First part", first)
+    tab.type("Joining word", joint)
+    tab.type("Second part", second)
+    tab.click("Teach it")
+    expect secret_shown(tab) == "if {first} {joint} {second}"
+    plain = PlainVisitor(secret_shown(tab))
+    fewest = plain.fewest_words()
+    expect_taught_with(tab, plain, fewest)
+    figures.push(fewest)
+  }
+
+  // They differ, so a figure that's fixed, or left over from the last secret, can't pass.
+  expect figures == [2, 3, 4, 5]
+}
