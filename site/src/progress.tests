@@ -1,5 +1,6 @@
 import test_tabs { css, open_blank_tab, open_tab, wait }
 import ./helpers { chalk, classic, guess, squares }
+import ./rules/words { Word }
 
 with test_tabs
 
@@ -55,4 +56,13 @@ test "a save is used only if its squares make sense" {
   tab.store(:local, "hopscotch", `{"slates":{"double":{"court":{"words":[` + words + `]}}}}`)
   tab.reload()
   expect squares(tab).size == expected
+}
+
+test "a save can fill the twelve squares, but can't overfill them" {
+  (count, expected) = each((12, 12), (13, 0))
+  words = Word.all[..count].map(word => "\"{word.name}\"").join(",")
+  tab = open_tab("/?lesson=2")
+  tab.store(:local, "hopscotch", `{"slates":{"double":{"court":{"words":[` + words + `]}}}}`)
+  tab.reload()
+  expect tab.texts(css(".word[aria-pressed=true]")).size == expected
 }

@@ -16,6 +16,12 @@ test "a code is refused if it's damaged, isn't about spelling, or leaves nothing
   ) is none
 }
 
+test "what a word means is no part of a secret, wherever it's put" {
+  code = each("food", "animal", "small", "noisy")
+  expect secret_with_code(each(code, "not-{code}", "{code}-or-double", "double-and-{code}")) is none
+  expect spelling_clauses().size == 2 * 22
+}
+
 test "the lessons' own secrets are playable" {
   expect syllabus.all(topic => is_playable(topic.secret))
 }

@@ -5,6 +5,10 @@ test "the help lists his ideas by their fuss" with test_tabs {
   tab.click("How to play")
   expect tab.texts(css("dt")) == ["Fuss 1", "Fuss 2", "Fuss 3", "Fuss 4", "Fuss 9"]
   expect tab.texts(css("dd")).last() == "it reads the same backwards"
+  expect tab.has_text(
+    css("dialog"),
+    "The opposite of an idea adds 1, an “and” adds 3, and an “or” adds 4.",
+  )
   tab.click("Back to the game")
   expect tab.count(css("dialog")) == 0
 }
