@@ -20,12 +20,6 @@ pub fn hops_through(steps: [Step]) -> List<Hop> {
   var hops = List<Hop>(), from = 0
   for at, step in steps {
     invariant from <= at and from == (hops.last()?.to else 0)
-    invariant every hop in hops { hop.from < hop.to <= at }
-    invariant hops.size == 0 or hops[0].from == 0
-    invariant every i in 1..hops.size { hops[i].from == hops[i - 1].to }
-    invariant every i in 0..at {
-      steps[i].is_landed_on == any hop in hops { hop.to == i + 1 }
-    }
 
     if not step.is_landed_on { continue }
     hops.push(Hop { from, to: at + 1 })

@@ -6,12 +6,15 @@ import ./visitor { every_rule, fits }
 import ./word_set { WordSet }
 import ./words { Word }
 
+part proofs/misunderstandings
+
 // Chalking any one of its `mistakes` rules a misunderstanding out.
 pub data Misunderstanding { rule: Rule, mistakes: WordSet }
 
 // Every wrong rule that the visitor would think of before a right one, simplest first. Rules that
 // agree on every word count as one.
 pub fn misunderstandings_of(secret: Rule) -> List<Misunderstanding> {
+  // Each is in his way and has its true mistakes, and none that's in his way is left out.
   claim every it in result { is_misunderstanding(it, secret) }
   claim every rule: Rule {
     if is_in_the_way(rule, secret) { is_counted(rule, secret, result) }
@@ -47,12 +50,7 @@ pub fn misunderstandings_of(secret: Rule) -> List<Misunderstanding> {
     mistakes = WordSet.of(differences)
     prove are_mistakes_of(mistakes, rule, secret)
     if not seen.has(mistakes) { found.push(Misunderstanding { rule, mistakes }) }
-    prove is_counted(rule, secret, found)
     seen.add(mistakes)
-  }
-
-  prove every rule: Rule {
-    if is_in_the_way(rule, secret) { is_counted(rule, secret, found) }
   }
 
   prove every lesson: Lesson {
@@ -64,35 +62,7 @@ pub fn misunderstandings_of(secret: Rule) -> List<Misunderstanding> {
   found
 }
 
-proof fn learned_when_none_is_left(lesson: Lesson, all: [Misunderstanding]) {
-  require every it in all { is_misunderstanding(it, lesson.secret) }
-  require every rule: Rule {
-    if is_in_the_way(rule, lesson.secret) { is_counted(rule, lesson.secret, all) }
-  }
-
-  claim lesson.is_learned() == are_ruled_out(all, lesson.words())
-
-  prove lesson.is_learned() == is_right(lesson.guess, lesson.secret)
-
-  if lesson.is_learned() {
-    prove every it in all {
-      any word in lesson.words() { it.mistakes.has(word) }
-    } by {
-      prove it.rule.comes_before(lesson.guess)
-      prove not fits(it.rule, lesson.examples)
-      prove any example in lesson.examples { it.mistakes.has(example.word) }
-    }
-  } else {
-    prove every right: Rule {
-      if is_right(right, lesson.secret) { fits(right, lesson.examples) }
-    }
-
-    prove is_in_the_way(lesson.guess, lesson.secret)
-    prove is_counted(lesson.guess, lesson.secret, all)
-    prove every word in lesson.words() { lesson.guess.allows(word) == lesson.secret.allows(word) }
-  }
-}
-
+// Every rule, in the order that he thinks of them.
 fn rules_by_fuss() -> List<Rule> {
   claim every rule: Rule { result.has(rule) }
   claim every later in 0..result.size {

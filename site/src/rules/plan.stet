@@ -4,6 +4,8 @@ import ./misunderstandings { Misunderstanding, are_ruled_out }
 import ./word_set { WordSet }
 import ./words { Word }
 
+part proofs/plan
+
 // No other list of words rules them all out with fewer.
 pub fn shortest_lesson(all: [Misunderstanding]) -> List<Word> {
   claim are_ruled_out(all, result)
@@ -12,10 +14,6 @@ pub fn shortest_lesson(all: [Misunderstanding]) -> List<Word> {
   }
 
   for limit in 0..=Word.all.size {
-    invariant every other: List<Word> {
-      if are_ruled_out(all, other) { limit <= other.size }
-    }
-
     if finish(all, [], limit) is some(words) { return words }
   }
 
@@ -37,6 +35,7 @@ fn finish(all: [Misunderstanding], chalked: [Word], limit: Int) -> List<Word>? {
   search(all.filter(it => it.survives(chalked)).map(it => it.mistakes), limit)
 }
 
+// Each set has one of the words.
 spec fn are_met(sets: [WordSet], words: [Word]) -> Bool {
   every set in sets {
     any word in words { set.has(word) }
@@ -68,6 +67,8 @@ fn search(take sets: List<WordSet>, limit: Int) -> List<Word>? {
   choices = smallest.words()
   for at, word in choices {
     invariant every done in choices[..at] { tried.has(done) }
+
+    // This is why it's safe to drop them.
     invariant leads_nowhere(sets, tried, limit)
 
     unmet = sets.filter(set => not set.has(word)).map(set => set.without(tried))
@@ -83,34 +84,6 @@ fn search(take sets: List<WordSet>, limit: Int) -> List<Word>? {
   }
 
   none
-}
-
-// No list of at most `limit` words that meets the sets has one of those that were tried.
-spec fn leads_nowhere(sets: [WordSet], tried: WordSet, limit: Int) -> Bool {
-  every words: List<Word> {
-    if words.size <= limit and are_met(sets, words) {
-      every word in words { not tried.has(word) }
-    }
-  }
-}
-
-proof fn can_be_dropped(
-  sets: [WordSet],
-  tried: WordSet,
-  word: Word,
-  unmet: [WordSet],
-  limit: Int,
-  words: List<Word>,
-) {
-  require unmet == sets.filter(set => not set.has(word)).map(set => set.without(tried))
-  require needs_more_than(unmet, limit - 1) and leads_nowhere(sets, tried, limit)
-  require words.size <= limit and are_met(sets, words)
-  claim not words.has(word)
-
-  others = words.filter(other => other != word)
-  prove every other in words { not tried.has(other) }
-  prove are_met(unmet, others)
-  prove others.size > limit - 1
 }
 
 pub type Hint = chalk(Word) | rub_out(Word)
@@ -168,24 +141,4 @@ spec fn is_finished_by(
   fewest: Int,
 ) -> Bool {
   chalked.size + rest.size <= fewest and are_ruled_out(all, chalked + rest)
-}
-
-proof fn start_is_on_track(all: [Misunderstanding], chalked: [Word], count: Int, fewest: Int) {
-  require 0 <= count <= chalked.size
-  claim if are_ruled_out(all, chalked) and chalked.size <= fewest {
-    is_on_track(all, chalked[..count], fewest)
-  }
-
-  prove chalked[..count] + chalked[count..] == chalked
-  prove if are_ruled_out(all, chalked) and chalked.size <= fewest {
-    is_finished_by(all, chalked[..count], chalked[count..], fewest)
-  }
-}
-
-proof fn can_take_first(all: [Misunderstanding], chalked: [Word], rest: [Word], fewest: Int) {
-  require rest.size > 0 and is_finished_by(all, chalked, rest, fewest)
-  claim is_on_track(all, chalked + [rest[0]], fewest)
-
-  prove chalked + [rest[0]] + rest[1..] == chalked + rest
-  prove is_finished_by(all, chalked + [rest[0]], rest[1..], fewest)
 }

@@ -28,7 +28,7 @@ pub fn every_rule() -> List<Rule> {
   rules
 }
 
-pub spec fn is_in_order(rules: [Rule]) -> Bool {
+spec fn is_in_order(rules: [Rule]) -> Bool {
   every later in 0..rules.size {
     every earlier in 0..later { rules[earlier].place() < rules[later].place() }
   }
