@@ -24,37 +24,68 @@ experimental, and it has only been tried in Chromium. It needs Node 22.15 or lat
 
 A *rule* allows everything, or nothing, or asks for one or two of 26 features or their opposites,
 joined by "and" or "or". The *simplest* has the least fuss, which the page's help adds up for you.
-Among equals he always takes the first in a fixed order. He also notices four things about what
-words mean, but a secret is only ever about spelling.
+Among equals he always takes the first in a fixed order. "Everything" comes before "nothing", and
+the rest go by their first part, then alone before "and" before "or", then by their second part.
+Parts go as the table in features.stet does, with all the opposites last. He also notices four
+things about what words mean, but a secret is only ever about spelling.
 
 **Proved,** for every secret and every choice of examples:
 
 - Each example is labeled as the secret labels it.
-- The visitor's guess fits every example, and no rule that fits them is simpler.
+- The visitor always has a guess. It fits every example, no rule that fits them is simpler, and no
+  equally simple one that fits them is earlier in the fixed order.
 - He can't see the secret: the same examples give the same guess, whatever the secret is.
 - A lesson succeeds exactly when the guess and the secret agree on all 60 words, however they're
-  phrased.
-- On the test words he lands where his guess says to, and he gets them all right only if the lesson
-  has succeeded.
-- The squares never hold more than twelve words, or one word twice.
+  phrased. That's also exactly when no misunderstanding is left.
+- "It can be done with 4" is the true minimum, for made-up secrets too: some four words teach him,
+  and no fewer do. A lesson that succeeds earns three hats if it has that many, two if it has up to
+  two more, and otherwise one.
+- A hint to chalk a word keeps a shortest lesson within reach, and a hint to rub one out names the
+  first word that put it out of reach. There's a hint unless the squares hold a shortest lesson.
+- On the test words he lands just where his guess says to, and he gets them all right only if the
+  lesson has succeeded.
+- The squares never hold more than twelve words, or one word twice. Chalking puts a new word in the
+  next square, if there is one. Rubbing out takes just that word, and the others keep their order.
+  Washing takes them all.
 - A move changes the best score only if the lesson then succeeds, and never makes it worse.
+
+**The proofs stop** at the values in site/src/rules and hopping.stet. They don't cover what the page
+passes to those functions, or what it draws from their answers. They take as given which words a
+rule allows, and how much fuss it is. They say what the search finds, but not that it ends. The
+minimum is proved of `Topic.new`, which is the only way to make a Topic, so any other way that's
+added needs the same claims.
 
 **Only tested:**
 
-- That each feature means what its phrase says, and that "and", "or" and fuss are worked out as
-  described. The proofs take these as given.
-- That "It can be done with 4" is the true minimum, and that the hints lead there. The search is
-  compared with one that tries every choice.
-- That every secret can be taught in twelve squares. The test tries each one that can be made up.
-- The count of misunderstandings, the hats, saving, links, and all that the page draws and says.
+- That a rule's phrase means what the rule does. A separate reader of the English is compared with
+  all 5,462 rules on all 60 words. Which words are food, animals, small or noisy is taken from the
+  table of words, and only spot-checked.
+- That fuss is added up as the help says, and that the count of misunderstandings is exact. A plain
+  version of the game, which works from the phrases, has to give the same guesses and counts. It
+  also finds the minimum of all twelve lessons and four made-up secrets, by trying every choice.
+- That the search ends, and that every secret can be taught in twelve squares. The test tries each
+  one that can be made up.
+- That the page shows the true labels, guess, yellow dots, test hops and minimum. Every lesson is
+  played beside the plain version, once with hints and once at random.
+- That the chalk spells each word, and that a tick means allowed. The tests read the strokes back,
+  against a list of shapes that was checked by eye.
+- That there are five test words. Also the squares' tallies, the stars, saving, links, and the rest
+  of what the page says.
 
-No test listens to the sounds or watches the animations.
+**Checked at run time:** a save is used only if its squares hold at most twelve different words from
+the vocabulary. Its best scores are taken on trust. A link's secret is used only if it's about
+spelling, and allows some words and forbids others.
+
+No test listens to the sounds or watches the animations. None sees a color either: the one for green
+and pink reads the style sheets.
 
 ## Where things are
 
 | In site/src | What it has |
 |-|-|
 | rules/ | The game, with no vars or views. Read lesson.stet and visitor.stet first, and plan.stet for the search. |
+| rules/proofs/ | The lemmas for the search and the misunderstandings |
+| rules/english.tests, rules/plain_game.tests, views/handwriting.tests | The tests' own ways to read a phrase, play the game and read chalk. Keep them apart from the code that they check. |
 | views/ | The drawings and controls, each with its style sheet. classroom.stet puts a lesson together. |
 | app.stet, progress.stet | Which lesson the address names, and what the browser keeps |
 | hopping.stet, speech.stet, remarks.stet, sound.stet | How the visitor moves, talks and sounds |
