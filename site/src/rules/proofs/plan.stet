@@ -46,4 +46,7 @@ proof fn can_take_first(all: [Misunderstanding], chalked: [Word], rest: [Word], 
   claim is_on_track(all, chalked + [rest[0]], fewest)
 
   prove chalked + [rest[0]] + rest[1..] == chalked + rest
+
+  // This names the words that finish it, which the prover is slow to find by itself.
+  prove is_finished_by(all, chalked + [rest[0]], rest[1..], fewest)
 }
