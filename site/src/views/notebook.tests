@@ -56,3 +56,23 @@ test "picking a misunderstanding marks the words that rule it out, until one doe
   chalk(tab, "drum")
   expect tab.count(css(".studied")) == 0
 }
+
+test "the marks go when the misunderstanding drops off the list" {
+  tab = open_tab(classic)
+  chalk(tab, "muffin sofa")
+  tab.click("if it has a U")
+  expect tab.count(css(".studied")) == 24
+  tab.click("Wash it all away")
+  expect not tab.is_visible("if it has a U")
+  expect tab.count(css(".studied")) == 0
+}
+
+test "the marks go when the misunderstanding becomes his guess" {
+  tab = open_tab(classic)
+  chalk(tab, "muffin sofa")
+  tab.click("if it would fit under my hat")
+  expect tab.count(css(".studied")) == 28
+  chalk(tab, "bell")
+  expect tab.texts(css(".guess strong")) == ["if it would fit under my hat"]
+  expect tab.count(css(".studied")) == 0
+}
