@@ -105,6 +105,32 @@ test "through a game of random moves, the page tells the truth" {
   expect_true_lane(tab, plain.guess(chalked))
 }
 
+// The blue marks are the mistakes of the one that's pressed in the list, and there are no others.
+fn expect_true_marks(tab: BrowserTab) {
+  allowed = words_allowed(secret_shown(tab))
+  pressed = tab.texts(css(".notebook [aria-pressed=true]")).map(phrase => words_allowed(phrase))
+  marked = Word.all.filter(word => pressed.any(rule => rule.has(word) != allowed.has(word)))
+  expect pressed.size <= 1 and tab.texts(css(".word:has(.studied)")).sorted() == names(marked)
+}
+
+test "through a game of looking ahead, the list explains every blue mark" {
+  set_time_limit(120s)
+  number = each(1..=12)
+  var dice = random.new(number), chalked = List<Word>()
+  tab = open_tab("/?lesson={number}")
+  for _ in 0..12 {
+    listed = tab.texts(css(".notebook li"))
+    if not listed.is_empty() and dice.below(3) > 0 { tab.click(listed[dice.below(listed.size)]) }
+    expect_true_marks(tab)
+
+    // Chalking moves the list on, and rubbing out moves it back.
+    is_going_back = not chalked.is_empty() and dice.below(5) < 2
+    word = if is_going_back { chalked[0] } else { Word.all[dice.below(Word.all.size)] }
+    pick(tab, edit chalked, word)
+    expect_true_marks(tab)
+  }
+}
+
 // Follows the hints to the end, which should take just `fewest` words.
 fn expect_taught_with(tab: BrowserTab, plain: PlainVisitor, fewest: Int) {
   expect tab.has_text(css(".goal"), "It can be done with {fewest}.")
