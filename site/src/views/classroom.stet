@@ -9,7 +9,7 @@ import ../rules/slate { Move }
 import ../rules/topic { Topic }
 import ../rules/words { Word }
 import ./hint { HintBox }
-import ./notebook { Notebook }
+import ./notebook { Notebook, listed_from }
 import ./report { Report }
 import ./scene { Scene }
 import ./squares { Squares }
@@ -23,9 +23,9 @@ pub view Classroom(topic: Topic, number: Int? = none, children: view()) {
   live misunderstandings = misunderstandings_of(topic.secret)
   live left = @misunderstandings.filter(it => it.survives(@court.words))
 
-  // The misunderstanding that was picked from the notebook is dropped once it's been ruled out.
+  // A pick counts only while the notebook lists it, since nothing else explains or clears its marks.
   var picked: Rule? = none
-  live studied = @left.first_where(it => @picked == it.rule)?.rule
+  live studied = listed_from(@left).first_where(rule => @picked == rule)
 
   // A hint is for the squares as they were when it was asked for.
   var asked_about: List<Word>? = none

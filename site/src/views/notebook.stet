@@ -4,7 +4,11 @@ import ../rules/rule { Rule }
 
 const most_listed = 4
 
-// The first of those that are `left` is his guess, which he has already said out loud.
+// The ones that can be picked. The first that's `left` is his guess, which he has already said.
+pub fn listed_from(left: [Misunderstanding]) -> List<Rule> {
+  left[min(left.size, 1)..min(left.size, most_listed + 1)].map(it => it.rule)
+}
+
 pub view Notebook(left: [Misunderstanding], total: Int, studied: Rule?, on.study: Rule) {
   live unlisted = left.size - 1 - most_listed
 
@@ -17,14 +21,10 @@ pub view Notebook(left: [Misunderstanding], total: Int, studied: Rule?, on.study
     if left.size > 1 {
       <h3>"Next up his sleeve: allowed…"</h3>
       <ul>
-        for next in left[1..min(left.size, most_listed + 1)] key next.rule {
+        for rule in listed_from(left) key rule {
           <li>
-            <button
-              class="plain"
-              aria-pressed={studied == next.rule}
-              on.click={on.study(next.rule)}
-            >
-              {next.rule.phrase()}
+            <button class="plain" aria-pressed={studied == rule} on.click={on.study(rule)}>
+              {rule.phrase()}
             </button>
           </li>
         }
