@@ -29,3 +29,13 @@ test "on a phone, the visitor and the report stay in view, and the next lesson s
   wait(1s)
   expect tab.bounding_box(css(".masthead")).y == 0.0
 }
+
+test "in a narrow window, Tab doesn't go to a word that's under the report" {
+  set_time_limit(120s)
+  tab = open_tab("/")
+  tab.resize(700, 700)
+  chalk(tab, "banana acorn wig")
+  tab.focus("Lesson 1: First steps")
+  while not tab.is_focused("acorn") { tab.press("tab") }
+  expect not tab.bounding_box("acorn").overlaps(tab.bounding_box(css("aside")))
+}
