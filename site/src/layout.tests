@@ -1,4 +1,4 @@
-import test_tabs { css, open_tab, wait }
+import test_tabs { BrowserTab, css, open_tab, wait }
 import ./helpers { chalk }
 
 with test_tabs
@@ -38,4 +38,27 @@ test "in a narrow window, Tab doesn't go to a word that's under the report" {
   tab.focus("Lesson 1: First steps")
   while not tab.is_focused("acorn") { tab.press("tab") }
   expect not tab.bounding_box("acorn").overlaps(tab.bounding_box(css("aside")))
+}
+
+// Goes through the squares and words with `key`, and expects each to be in plain view in its turn.
+fn expect_focus_in_view(tab: BrowserTab, key: Str, window_height: Int) {
+  for _ in 1..tab.count(css(".court button, .word")) {
+    tab.press(key)
+    box = tab.bounding_box(css(".court :focus, .word:focus"))
+    expect box.y > -1.0 and box.y + box.height < F64(window_height) + 1.0
+    expect not tab.bounding_boxes(css(".scene, aside")).any(cover => cover.overlaps(box))
+  }
+}
+
+test "whichever square or word has the focus is in view, even beside the tallest report" {
+  set_time_limit(120s)
+  (width, height) = each((320, 256), (640, 360), (320, 620), (520, 620), (900, 620), (1640, 900))
+  tab = open_tab("/?secret=same_ends-and-not-one_vowel")
+  chalk(tab, "bib radar engine alarm wig sofa ant bee eel egg jam sausage")
+  tab.click("Hint")
+  tab.resize(width, height)
+  expect tab.is_visible(css(".report"))
+  tab.focus("Rub out bib, forbidden")
+  expect_focus_in_view(tab, "tab", height)
+  expect_focus_in_view(tab, "shift+tab", height)
 }
