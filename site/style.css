@@ -53,6 +53,9 @@ dialog h2 { color: var(--yellow-chalk) }
 
 @media (min-width: 1640px) and (min-height: 900px) {
   .page > header, .page > main { zoom: 1.25 }
+
+  /* The scene grows too, and the focus has to stay out from under it. */
+  :root { scroll-padding-top: 360px }
 }
 
 @media (prefers-reduced-motion: reduce) {

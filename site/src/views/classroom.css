@@ -35,7 +35,12 @@ aside { grid-area: notes; display: grid; align-content: start; gap: 12px }
   .pavement { display: flex; flex-direction: column; padding-bottom: 12px }
   .rule { font-size: 16px }
   .goal { font-size: 13px }
+  aside.learned { gap: 6px; padding: 8px 0 }
+}
 
-  /* The report would be far below the word that was just picked, so it waits at the window's foot. */
-  aside.learned { position: sticky; bottom: 0; z-index: 2; gap: 6px; padding: 8px 0; background: var(--asphalt) }
+/* The report would be far below the word that was just picked, so it waits at the window's foot, if
+   that leaves room for some words. The padding keeps the focus out from under it. */
+@media (max-width: 760px) and (min-height: 300px) {
+  aside.learned { position: sticky; bottom: 0; z-index: 2; background: var(--asphalt) }
+  :global(html:has(aside.learned)) { scroll-padding-bottom: 240px }
 }

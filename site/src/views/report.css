@@ -21,7 +21,8 @@ path { fill: var(--faint-chalk); opacity: .25 }
 @keyframes toss { from { opacity: 0; translate: 0 -22px; rotate: -50deg } }
 
 @media (max-width: 760px) {
-  .report { grid-template-columns: 1fr auto; align-items: center; justify-items: start; gap: 6px; padding: 10px 12px; text-align: left; --hats-width: 96px }
+  .report { grid-template-columns: 1fr fit-content(120px); align-items: center; justify-items: start; gap: 6px; padding: 10px 12px; text-align: left; --hats-width: 96px }
+  .report :global(.primary) { height: auto; padding-block: 4px; white-space: normal }
   h2 { font-size: 18px }
   .agreement { order: 1; grid-column: 1 / -1; font-size: 12px }
   p { font-size: 13px }

@@ -63,7 +63,7 @@
 /* He stays in view while the words scroll, if the window is tall enough for both. */
 @media (min-height: 620px) {
   .scene { position: sticky; top: 0; z-index: 3 }
-  :global(html) { scroll-padding-top: 290px }
+  :global(html) { scroll-padding-top: 310px }
 }
 
 /* The bubble keeps one height, or the words below would move just as they're being picked. */
