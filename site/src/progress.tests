@@ -66,3 +66,14 @@ test "a save can fill the twelve squares, but can't overfill them" {
   tab.reload()
   expect tab.texts(css(".word[aria-pressed=true]")).size == expected
 }
+
+const damaged_save_notice = "Your saved lessons are smudged, so you're starting afresh."
+
+test "a player is told when a damaged save has cost them their hats" {
+  tab = open_tab("/?lesson=2")
+  good = `"vowel_first":{"court":{"words":[]},"best":2}`
+  tab.store(:local, "hopscotch", `{"slates":{` + good + `,"double":{"court":{"words":["yak"]}}}}`)
+  tab.reload()
+  expect tab.count(css("nav .earned")) == 0
+  expect tab.is_visible(damaged_save_notice)
+}
