@@ -77,3 +77,28 @@ test "a player is told when a damaged save has cost them their hats" {
   expect tab.count(css("nav .earned")) == 0
   expect tab.is_visible(damaged_save_notice)
 }
+
+test "however a save is cut short or spoiled, the player keeps their hats or is told" {
+  set_time_limit(120s)
+  tab = open_tab("/?lesson=1")
+  chalk(tab, "banana acorn")
+  save = tab.stored(:local, "hopscotch") else panic("the moves should have been saved")
+  cut_short = List.filled_by(10, tenths => Text(save.first_bytes(save.size * tenths / 10)))
+  spoiled = [("acorn", "banana"), ("acorn", "yak"), ("2", "-2"), ("2", "2.5"), ("[", "")].map(
+    ((good, bad)) => save.replace(good, bad)
+  )
+
+  for text in cut_short + spoiled + [save] {
+    tab.store(:local, "hopscotch", save)
+    tab.reload()
+
+    // A page that's open goes on with what it had, so nothing is lost until it loads again.
+    tab.store(:local, "hopscotch", text)
+    wait(1s)
+    expect tab.count(css("nav .earned")) == 3 and not tab.is_visible(damaged_save_notice)
+    tab.reload()
+    wait(1m)
+    expect tab.count(css("nav .earned")) == if text == save { 3 } else { 0 }
+    expect tab.is_visible(damaged_save_notice) == (text != save)
+  }
+}
