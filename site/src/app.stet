@@ -43,6 +43,12 @@ view Page() {
     toasts.show("That link's secret is smudged, so here is a lesson instead.")
   }
 
+  task report_damaged_save {
+    run while progress.is_lost
+
+    toasts.show("Your saved lessons are smudged, so you're starting afresh.", duration: 0s)
+  }
+
   <div class="page dark">
     <Masthead
       current={if @own_secret is none { @number } else { none }}

@@ -11,6 +11,9 @@ Progress is Json
 
 live saved = storage.slot("hopscotch", Progress {})
 
+// If any part of the save can't be read when the page loads, none of it is used.
+pub live is_lost = @saved.is_unreadable and @saved.found is none
+
 pub fn slate_of(secret: Rule) -> Slate { @saved.value.slates.get(secret.code()) else Slate() }
 
 pub fn play(secret: Rule, move: Move) {
