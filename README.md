@@ -8,7 +8,8 @@ words as you can, and it dawns on him.
 
 - **Pick a word** to chalk it in one of the twelve squares, and pick it again to rub it out. A
   yellow dot means that he has that word wrong.
-- **Look ahead** in the list of what he'll try next. Picking one marks the words that rule it out.
+- **Look ahead** in the list of what he'll try next. Picking one marks the words that rule it out,
+  for as long as it's on the list.
 - **Earn three hats** in each of twelve lessons by using the fewest words possible. Hints are free.
 - **Make up a secret** with the pencil, and send its address to a friend.
 
@@ -19,6 +20,21 @@ experimental, and it has only been tried in Chromium. It needs Node 22.15 or lat
     stet test           # runs the tests, a few of which need Chromium
     stet prove          # proves the claims
     stet release        # writes the site to site/dist
+
+## Questions for the owner
+
+SPEC.md doesn't settle these. Each says what the game does today.
+
+- **Should a best score have to be earned?** A save that's edited by hand can say "Your best: 0
+  words", and keeps its three hats for good. Saving the winning words would let the page check.
+- **Should one damaged lesson cost the other eleven?** The whole save is set aside, and the player
+  is told. The readable lessons could be kept instead.
+- **Should there be a way back?** "Wash it all away" has no undo, and a made-up secret can only be
+  found again by its address, or by making it up again.
+- **Should a made-up secret have squares of its own?** One that's worded just like a lesson shares
+  that lesson's squares and best score, so washing one washes the other.
+- **Should he notice a word being rubbed out?** He talks as if it had never been there, so he may
+  say "It's just as I thought" of a guess that has just changed.
 
 ## The rules that it keeps
 
@@ -67,14 +83,16 @@ added needs the same claims.
   one that can be made up.
 - That the page shows the true labels, guess, yellow dots, test hops and minimum. Every lesson is
   played beside the plain version, once with hints and once at random.
+- That the blue marks are those of the misunderstanding that's picked in the list.
+- That the square or word with the keyboard's focus is never hidden, at six sizes of window.
 - That the chalk spells each word, and that a tick means allowed. The tests read the strokes back,
   against a list of shapes that was checked by eye.
 - That there are five test words. Also the squares' tallies, the stars, saving, links, and the rest
   of what the page says.
 
-**Checked at run time:** a save is used only if its squares hold at most twelve different words from
-the vocabulary. Its best scores are taken on trust. A link's secret is used only if it's about
-spelling, and allows some words and forbids others.
+**Checked at run time:** a save is used only if every lesson's squares hold at most twelve different
+words from the vocabulary. Its best scores are taken on trust. A link's secret is used only if it's
+about spelling, and allows some words and forbids others. The player is told if either is refused.
 
 No test listens to the sounds or watches the animations. None sees a color either: the one for green
 and pink reads the style sheets.
