@@ -23,7 +23,8 @@ pub view Classroom(topic: Topic, number: Int? = none, children: view()) {
   live misunderstandings = misunderstandings_of(topic.secret)
   live left = @misunderstandings.filter(it => it.survives(@court.words))
 
-  // A pick counts only while the notebook lists it, since nothing else explains or clears its marks.
+  // A pick counts only while the notebook lists it, since nothing else explains or clears its
+  // marks.
   var picked: Rule? = none
   live studied = listed_from(@left).first_where(rule => @picked == rule)
 
