@@ -21,21 +21,6 @@ experimental, and it has only been tried in Chromium. It needs Node 22.15 or lat
     stet prove          # proves the claims
     stet release        # writes the site to site/dist
 
-## Questions for the owner
-
-SPEC.md doesn't settle these. Each says what the game does today.
-
-- **Should a best score have to be earned?** A save that's edited by hand can say "Your best: 0
-  words", and keeps its three hats for good. Saving the winning words would let the page check.
-- **Should one damaged lesson cost the other eleven?** The whole save is set aside, and the player
-  is told. The readable lessons could be kept instead.
-- **Should there be a way back?** "Wash it all away" has no undo, and a made-up secret can only be
-  found again by its address, or by making it up again.
-- **Should a made-up secret have squares of its own?** One that's worded just like a lesson shares
-  that lesson's squares and best score, so washing one washes the other.
-- **Should he notice a word being rubbed out?** He talks as if it had never been there, so he may
-  say "It's just as I thought" of a guess that has just changed.
-
 ## The rules that it keeps
 
 A *rule* allows everything, or nothing, or asks for one or two of 26 features or their opposites,
@@ -44,6 +29,13 @@ Among equals he always takes the first in a fixed order. "Everything" comes befo
 the rest go by their first part, then alone before "and" before "or", then by their second part.
 Parts go as the table in features.stet does, with all the opposites last. He also notices four
 things about what words mean, but a secret is only ever about spelling.
+
+**What's kept.** Each secret has its own squares and best score.
+
+- A readable best score is taken on trust. Whoever edits one cheats only themselves.
+- A made-up secret that's worded like a lesson is that lesson's secret, and shares its squares and
+  best score.
+- A made-up secret is found again by its address.
 
 **Proved,** for every secret and every choice of examples:
 
