@@ -10,3 +10,6 @@ pub fn chalk(tab: BrowserTab, words: Str) {
 pub fn squares(tab: BrowserTab) -> List<Text> { tab.texts(css(".example .sr-only")) }
 
 pub fn guess(tab: BrowserTab) -> Text { tab.texts(css(".guess")).join("") }
+
+// His first line, his lead-in and his guess.
+pub fn spoken(tab: BrowserTab) -> List<Text> { tab.texts(css(".bubble [role=status] p")) }

@@ -1,5 +1,5 @@
 import test_tabs { BrowserTab, css, open_tab, wait }
-import ../helpers { chalk, classic }
+import ../helpers { chalk, classic, spoken }
 
 with test_tabs
 
@@ -49,4 +49,52 @@ test "he remarks on the last word, and gives his score only at the finish" {
   expect tab.texts(css(".apology")) == ["Allow me to try…"]
   wait(4s)
   expect tab.texts(css(".apology")) == ["2 of 5 right. My apologies to KITTEN."]
+}
+
+test "he thinks again when a rub-out changes his guess" {
+  tab = open_tab(classic)
+  chalk(tab, "muffin sofa bell sofa")
+  expect spoken(tab) == [
+    "No more SOFA? I shall forget that I saw it.",
+    "Then I must think again:",
+    "A word is allowed no matter what.",
+  ]
+  chalk(tab, "tuba")
+  expect spoken(tab) == [
+    "A tuba. I stayed in one on my first night.",
+    "I see it now. Surely:",
+    "A word is allowed if it would fit under my hat.",
+  ]
+}
+
+test "he says so when a rub-out leaves his guess alone, and finds his place after a reload" {
+  tab = open_tab(classic)
+  chalk(tab, "muffin sofa tuba")
+  tab.click("Rub out sofa, forbidden")
+  expect spoken(tab) == [
+    "No more SOFA? I shall forget that I saw it.",
+    "No matter. I still think:",
+    "A word is allowed if I could eat it.",
+  ]
+  tab.reload()
+  expect spoken(tab) == [
+    "A tuba. I stayed in one on my first night.",
+    "Where was I? Ah, yes:",
+    "A word is allowed if I could eat it.",
+  ]
+}
+
+test "rubbing out every word takes him back to his greeting" {
+  tab = open_tab("/?lesson=1")
+  chalk(tab, "banana acorn apple apple")
+  expect spoken(tab)[1] == "No matter. I still think:" and tab.count(css(".report .earned")) == 3
+  chalk(tab, "acorn")
+  expect spoken(tab)[1..]
+    == ["Then I must think again:", "A word is allowed under no circumstances."]
+  chalk(tab, "banana")
+  expect spoken(tab)[..2] == [
+    "Good evening! I'm new to this planet. May I play?",
+    "Until you chalk an example, I shall assume:",
+  ]
+  expect tab.has_text(css(".secret h2"), "Your best: 2 words")
 }
