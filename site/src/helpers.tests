@@ -1,4 +1,4 @@
-import test_tabs { BrowserTab, css }
+import test_tabs { BrowserTab, css, open_blank_tab }
 
 // The brief's own secret: a word needs a double letter, and has to end in a consonant.
 pub const classic = "/?lesson=7"
@@ -13,3 +13,13 @@ pub fn guess(tab: BrowserTab) -> Text { tab.texts(css(".guess")).join("") }
 
 // His first line, his lead-in and his guess.
 pub fn spoken(tab: BrowserTab) -> List<Text> { tab.texts(css(".bubble [role=status] p")) }
+
+// Takes steps in another tab at the same address, which `tab` misses as if it were frozen.
+pub fn behind_the_back_of(tab: BrowserTab, steps: fn(BrowserTab)) {
+  other = open_blank_tab(browser: "elsewhere")
+  other.store(:local, "hopscotch", tab.stored(:local, "hopscotch"))
+  other.visit(tab.address())
+  steps(other)
+  tab.store(:local, "hopscotch", other.stored(:local, "hopscotch"), is_heard: false)
+  other.close()
+}
