@@ -30,6 +30,16 @@ the rest go by their first part, then alone before "and" before "or", then by th
 Parts go as the table in features.stet does, with all the opposites last. He also notices four
 things about what words mean, but a secret is only ever about spelling.
 
+**What he says** is about what just happened, and he's never wrong about whether his guess changed.
+
+- After a word is chalked, he remarks on it, and says whether it changed his mind.
+- After a rub-out that leaves some words, he says "No more SOFA? I shall forget that I saw it.", and
+  then "Then I must think again:" if his guess changed, or "No matter. I still think:" if it didn't.
+- When he finds words without having seen the move, he remarks on the last, and says "Where was I?
+  Ah, yes:". That's on opening a lesson, and after another tab has changed its squares. It's also
+  after a move in a tab that hadn't yet heard of such a change.
+- Whenever the squares are empty, he says good evening.
+
 **What's kept.** Each secret has its own squares and best score.
 
 - A readable best score is taken on trust. Whoever edits one cheats only themselves.

@@ -2,21 +2,41 @@
 import ./remarks { remark_on }
 import ./rules/lesson { Lesson }
 import ./rules/trial { Step }
+import ./rules/turn { Turn }
 
-pub fn greeting(lesson: Lesson) -> Str {
+// `turn` is this tab's move that left the squares as they are, or none if he found them so.
+pub fn greeting(lesson: Lesson, turn: Turn?) -> Text {
   last = lesson.examples.last() else return "Good evening! I'm new to this planet. May I play?"
+  if turn is some(seen) and seen.was_seen() and seen.move is :rub_out(word) {
+    return "No more {word.name.upper_ascii()}? I shall forget that I saw it."
+  }
+
   remark_on(last.word)
 }
 
-// The words that lead up to his guess, which say whether the last example changed his mind.
-pub fn lead_in(lesson: Lesson) -> Str {
-  words = lesson.words()
-  if words.is_empty() { return "Until you chalk an example, I shall assume:" }
-  before = Lesson(lesson.secret, words[..words.size - 1])
-  if before.guess == lesson.guess { return "It's just as I thought:" }
-  if lesson.is_learned() { return "Oh! Now it dawns on me:" }
-  changes_of_mind[(words.size - 1) % changes_of_mind.size]
+// The words that lead up to his guess, which say whether the move changed his mind.
+pub fn lead_in(lesson: Lesson, turn: Turn?) -> Str {
+  // Unless his words leave it open, they're true of the guess that the player saw before the move.
+  claim result is "Until you chalk an example, I shall assume:" | "Where was I? Ah, yes:"
+    or turn is some(last)
+      and (result is "It's just as I thought:" | "No matter. I still think:")
+        == (Lesson(lesson.secret, last.shown.words).guess == lesson.guess)
+
+  if lesson.examples.is_empty() { return "Until you chalk an example, I shall assume:" }
+  seen = turn else return finding_his_place
+  if not seen.was_seen() { return finding_his_place }
+  has_stayed = Lesson(lesson.secret, seen.before.words).guess == lesson.guess
+  match seen.move {
+    :rub_out(_) if has_stayed => "No matter. I still think:"
+    :rub_out(_) => "Then I must think again:"
+    :chalk(_) if has_stayed => "It's just as I thought:"
+    :chalk(_) if lesson.is_learned() => "Oh! Now it dawns on me:"
+    :chalk(_) => changes_of_mind[(lesson.examples.size - 1) % changes_of_mind.size]
+    :wash => finding_his_place
+  }
 }
+
+const finding_his_place = "Where was I? Ah, yes:"
 
 const changes_of_mind: List<Literal> = [
   "Then it's perfectly clear:",

@@ -1,13 +1,26 @@
 import ./rules/rule { Rule, has }
+import ./rules/slate { Slate }
+import ./rules/words { Word }
 
 const vowel_first = Rule.just(has(:vowel_first))
 
+fn lead_in_after_chalking(words: [Word]) -> Text {
+  var slate = Slate(), turn: Turn? = none
+  for word in words {
+    before = slate.court
+    slate.play(vowel_first, :chalk(word))
+    turn = Turn { move: :chalk(word), shown: before, before, after: slate }
+  }
+
+  lead_in(Lesson(vowel_first, words), turn)
+}
+
 test "he says whether the last word changed his mind" {
-  expect lead_in(Lesson(vowel_first, [])) == "Until you chalk an example, I shall assume:"
-  expect lead_in(Lesson(vowel_first, [:acorn])) == "It's just as I thought:"
-  expect lead_in(Lesson(vowel_first, [:banana])) == "Then it's perfectly clear:"
-  expect lead_in(Lesson(vowel_first, [:banana, :acorn])) == "Oh! Now it dawns on me:"
-  expect lead_in(Lesson(vowel_first, [:banana, :acorn, :wig])) == "It's just as I thought:"
+  expect lead_in_after_chalking([]) == "Until you chalk an example, I shall assume:"
+  expect lead_in_after_chalking([:acorn]) == "It's just as I thought:"
+  expect lead_in_after_chalking([:banana]) == "Then it's perfectly clear:"
+  expect lead_in_after_chalking([:banana, :acorn]) == "Oh! Now it dawns on me:"
+  expect lead_in_after_chalking([:banana, :acorn, :wig]) == "It's just as I thought:"
 }
 
 test "he owns up to his last slip" {

@@ -6,7 +6,15 @@ import ./rule { Rule }
 import ./words { Word }
 
 // `best` is the fewest words that the player has taught the secret with.
-pub type Slate { pub readonly court: Court = Court(), pub readonly best: Size? = none }
+//
+// `stamp` changes whenever the squares do, so a tab that has slept through some moves can tell.
+// It's only ever compared, so it may wrap.
+pub type Slate {
+  pub readonly court: Court = Court(),
+  pub readonly best: Size? = none,
+  pub readonly stamp: u32 = 0,
+}
+
 pub Slate is Json
 
 pub fn Slate.new() -> Slate { Slate {} }
@@ -33,12 +41,17 @@ pub fn Slate.play(edit self, secret: Rule, move: Move) {
     @best == old @best
   }
 
+  // The stamp changes just when the squares do.
+  claim (@stamp == old @stamp) == (@court.words == before)
+
+  word_count = @court.words.size
   match move {
     :chalk(word) => @court.chalk(word)
     :rub_out(word) => @court.rub_out(word)
     :wash => @court = Court()
   }
 
+  if @court.words.size != word_count { @stamp = @stamp +% 1 }
   if Lesson(secret, @court.words).is_learned() {
     @best = min(@court.words.size, @best else @court.words.size)
   }

@@ -7,6 +7,7 @@ import ../rules/plan
 import ../rules/rule { Rule }
 import ../rules/slate { Move }
 import ../rules/topic { Topic }
+import ../rules/turn { Turn }
 import ../rules/words { Word }
 import ./hint { HintBox }
 import ./notebook { Notebook, listed_from }
@@ -23,6 +24,9 @@ pub view Classroom(topic: Topic, number: Int? = none, children: view()) {
   live misunderstandings = misunderstandings_of(topic.secret)
   live left = @misunderstandings.filter(it => it.survives(@court.words))
 
+  var last_turn: Turn? = none
+  live turn = if @last_turn is some(last) and last.is_latest_on(@slate) { last } else { none }
+
   // A pick counts only while the notebook lists it, since nothing else explains or clears its
   // marks.
   var picked: Rule? = none
@@ -38,7 +42,7 @@ pub view Classroom(topic: Topic, number: Int? = none, children: view()) {
 
   live is_perfect = @lesson.is_learned() and @court.words.size == topic.fewest
 
-  fn play(move: Move) { progress.play(topic.secret, move) }
+  fn play(move: Move) { @last_turn = progress.play(topic.secret, move) }
 
   fn choose(word: Word) {
     if @court.words.has(word) {
@@ -51,7 +55,7 @@ pub view Classroom(topic: Topic, number: Int? = none, children: view()) {
   }
 
   <main>
-    <Scene lesson={@lesson} misunderstandings={@misunderstandings}/>
+    <Scene lesson={@lesson} turn={@turn} misunderstandings={@misunderstandings}/>
     <div class="pavement">
       <Secret topic={topic} number={number} best={@slate.best}/>
       <Squares

@@ -3,6 +3,7 @@ import ../hopping { Hop, at_the_start, hops_through }
 import ../rules/lesson { Lesson }
 import ../rules/misunderstandings { Misunderstanding }
 import ../rules/trial { Step, trial_of }
+import ../rules/turn { Turn }
 import ../sound
 import ../speech
 import ./figure { Mood }
@@ -13,7 +14,7 @@ const time_to_think = 900ms
 const time_to_balance = 120ms
 const time_to_recover = 550ms
 
-pub view Scene(lesson: Lesson, misunderstandings: [Misunderstanding]) {
+pub view Scene(lesson: Lesson, turn: Turn?, misunderstandings: [Misunderstanding]) {
   var hop = at_the_start
   var reached = 0
   var mood = Mood.pondering
@@ -52,16 +53,16 @@ pub view Scene(lesson: Lesson, misunderstandings: [Misunderstanding]) {
         <Stars all={misunderstandings} chalked={lesson.words()}/>
         <Lane steps={@steps} hop={@hop} reached={@reached} mood={@mood}/>
       </div>
-      <Bubble lesson={lesson} steps={@steps} has_finished={@reached > @steps.size}/>
+      <Bubble lesson={lesson} turn={turn} steps={@steps} has_finished={@reached > @steps.size}/>
     </div>
   </section>
 }
 
-view Bubble(lesson: Lesson, steps: [Step], has_finished: Bool) {
+view Bubble(lesson: Lesson, turn: Turn?, steps: [Step], has_finished: Bool) {
   <div class="bubble">
     <div role="status">
-      <p class="greeting">{speech.greeting(lesson)}</p>
-      <p class="lead-in">{speech.lead_in(lesson)}</p>
+      <p class="greeting">{speech.greeting(lesson, turn)}</p>
+      <p class="lead-in">{speech.lead_in(lesson, turn)}</p>
       <p class="guess" key={lesson.guess}>
         "A word is allowed " <strong>{lesson.guess.phrase()}</strong> "."
       </p>
