@@ -68,14 +68,22 @@ test "a save can fill the twelve squares, but can't overfill them" {
 }
 
 const damaged_save_notice = "Your saved lessons are smudged, so you're starting afresh."
+const damaged_lesson_notice = "Part of your save was smudged. The rest is as you left it."
 
-test "a player is told when a damaged save has cost them their hats" {
+test "a damaged lesson costs only its own squares and best score, and the player is told" {
   tab = open_tab("/?lesson=2")
-  good = `"vowel_first":{"court":{"words":[]},"best":2}`
-  tab.store(:local, "hopscotch", `{"slates":{` + good + `,"double":{"court":{"words":["yak"]}}}}`)
+  good = `"vowel_first":{"court":{"words":["banana","acorn"]},"best":2}`
+  bad = `"double":{"court":{"words":["yak"]},"best":3}`
+  tab.store(:local, "hopscotch", `{"slates":{` + good + "," + bad + `}}`)
   tab.reload()
-  expect tab.count(css("nav .earned")) == 0
-  expect tab.is_visible(damaged_save_notice)
+  expect tab.count(css("nav .earned")) == 3
+  expect tab.is_visible(damaged_lesson_notice) and not tab.is_visible(damaged_save_notice)
+  expect squares(tab) == [] and tab.texts(css(".secret h2")) == ["Lesson 2 · Seeing double"]
+  chalk(tab, "wig")
+  tab.reload()
+  expect not tab.is_visible(damaged_lesson_notice) and squares(tab) == ["wig"]
+  tab.click("Lesson 1: First steps")
+  expect squares(tab) == ["banana", "acorn"] and tab.count(css("nav [aria-current] .earned")) == 3
 }
 
 test "however a save is cut short or spoiled, the player keeps their hats or is told" {
