@@ -1,4 +1,4 @@
-import test_tabs { css, open_blank_tab, open_tab, wait }
+import test_tabs { BrowserTab, css, open_blank_tab, open_tab, wait }
 import ./helpers { chalk, classic, guess, squares }
 import ./rules/words { Word }
 
@@ -108,5 +108,65 @@ test "however a save is cut short or spoiled, the player keeps their hats or is 
     wait(1m)
     expect tab.count(css("nav .earned")) == if text == save { 3 } else { 0 }
     expect tab.is_visible(damaged_save_notice) == (text != save)
+  }
+}
+
+// A lesson that's been taught, one that's half done, and a made-up secret.
+table Kept | code: Str     | address: Str     | words: Str     | best: Int {
+  taught   | "vowel_first" | "/?lesson=1"     | "banana acorn" | 2
+  begun    | "double"      | "/?lesson=2"     | "wig sofa ant" | 5
+  made_up  | "short"       | "/?secret=short" | "drum"         | 4
+}
+
+fn Kept.saved(self) -> Text {
+  words = @words.words().map(word => "\"{word}\"").join(",")
+  `{"court":{"words":[` + words + `]},"best":` + "{@best}}"
+}
+
+fn expect_as_left(tab: BrowserTab, kept: Kept) {
+  tab.visit(kept.address)
+  expect squares(tab).join(" ") == kept.words
+  expect tab.has_text(css(".secret h2"), "Your best: {kept.best} words")
+}
+
+// What may stand in a lesson's place. The last one saves it twice, so that neither can be trusted.
+fn damages(code: Str) -> List<Text> {
+  thirteen = Word.all[..13].map(word => "\"{word.name}\"").join(",")
+  [
+    `{"court":{"words":["yak"]},"best":3}`,
+    `{"court":{"words":["ant","ant"]},"best":3}`,
+    `{"court":{"words":[` + thirteen + `]}}`,
+    `{"court":{"words":["\ud800"]}}`,
+    `{"court":{"words":["ant"]},"best":-2}`,
+    `{"court":{"words":["ant"]},"best":1e999}`,
+    `{"court":{"words":["ant"]},"best":3,"best":4}`,
+    `{"court":{"words":["ant"]},"stamp":"now"}`,
+    `{"court":7}`,
+    "null",
+    "[".repeat(300) + "]".repeat(300),
+    `{"best":3},"` + code + `":{"best":4},"` + code + `":{"best":3}`,
+  ]
+}
+
+test "whichever lesson is damaged, and however, the others stay as they were left" {
+  set_time_limit(120s)
+  victim = each(Kept.all)
+  others = Kept.all.filter(kept => kept != victim)
+  for at, damage in damages(victim.code) {
+    slates = Kept.all.map(it => "\"{it.code}\":{if it == victim { damage } else { it.saved() }}")
+    tab = open_blank_tab(browser: "browser {at}")
+    tab.store(:local, "hopscotch", `{"slates":{` + slates.join(",") + `}}`)
+    for kept in others { expect_as_left(tab, kept) }
+    tab.visit(victim.address)
+    wait(1m)
+    expect tab.is_visible(damaged_lesson_notice) and not tab.is_visible(damaged_save_notice)
+    expect squares(tab) == [] and not tab.has_text(css(".secret h2"), "Your best")
+
+    // The next move writes the save again, whether it's in the damaged lesson or not.
+    if at % 2 == 0 { tab.visit("/?lesson=12") }
+    chalk(tab, "egg")
+    for kept in others { expect_as_left(tab, kept) }
+    expect not tab.is_visible(damaged_lesson_notice)
+    tab.close()
   }
 }
