@@ -46,6 +46,10 @@ things about what words mean, but a secret is only ever about spelling.
 - A made-up secret that's worded like a lesson is that lesson's secret, and shares its squares and
   best score.
 - A made-up secret is found again by its address.
+- If one saved lesson or made-up secret is damaged, or is there twice, only its squares and best
+  score go. The player is told on each visit, until a move writes the save again.
+- If a save can't be split into lessons at all, the player is told, and starts afresh.
+- A page that's open when the damage is done goes on with what it had, and its next move saves that.
 
 **Proved,** for every secret and every choice of examples:
 

@@ -49,6 +49,12 @@ view Page() {
     toasts.show("Your saved lessons are smudged, so you're starting afresh.", duration: 0s)
   }
 
+  task report_damaged_lesson {
+    run while progress.is_partly_lost
+
+    toasts.show("Part of your save was smudged. The rest is as you left it.", duration: 0s)
+  }
+
   <div class="page dark">
     <Masthead
       current={if @own_secret is none { @number } else { none }}

@@ -1,30 +1,41 @@
 // The player's squares and best scores, which the browser keeps.
-import json { Json }
 import storage
-import ./rules/slate { Move, Slate }
 import ./rules/rule { Rule }
+import ./rules/save { Progress, read_save }
+import ./rules/slate { Move, Slate }
 import ./rules/syllabus { syllabus }
 import ./rules/turn { Turn }
 
-// The slates are kept by each secret's code, so they don't depend on the lessons' order.
-data Progress { slates: Map<Text, Slate> = Map() }
-Progress is Json
+live saved =
+  storage.slot("hopscotch", Progress {}, from_text: read_save, on.outside_change: catch_up())
 
-live saved = storage.slot("hopscotch", Progress {})
+// This is the save, except that a slate that's smudged while the page is open stays as it was.
+var known = @saved.value
 
-// If any part of the save can't be read when the page loads, none of it is used.
+fn catch_up() {
+  var newest = @saved.value
+  newest.mend(@known)
+  @known = newest
+}
+
+// The save couldn't be split into lessons when the page loaded, so none of it is used.
 pub live is_lost = @saved.is_unreadable and @saved.found is none
 
-pub fn slate_of(secret: Rule) -> Slate { @saved.value.slates.get(secret.code()) else Slate() }
+pub live is_partly_lost = not @known.smudged.is_empty()
+
+pub fn slate_of(secret: Rule) -> Slate { @known.slate_of(secret) }
 
 pub fn play(secret: Rule, move: Move) -> Turn {
-  shown = slate_of(secret).court
-  @saved.change(it => {
-    edit slate = it.slates.get_or_insert(secret.code(), Slate())
-    before = slate.court
-    slate.play(secret, move)
-    Turn { move, shown, before, after: slate }
+  shown = @known
+  turn = @saved.change(it => {
+    it.mend(shown)
+    before = it.slate_of(secret).court
+    it.play(secret, move)
+    Turn { move, shown: shown.slate_of(secret).court, before, after: it.slate_of(secret) }
   })
+
+  catch_up()
+  turn
 }
 
 pub fn first_untaught_lesson() -> Int {

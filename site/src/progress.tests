@@ -92,11 +92,13 @@ test "however a save is cut short or spoiled, the player keeps their hats or is 
   chalk(tab, "banana acorn")
   save = tab.stored(:local, "hopscotch") else panic("the moves should have been saved")
   cut_short = List.filled_by(10, tenths => Text(save.first_bytes(save.size * tenths / 10)))
-  spoiled = [("acorn", "banana"), ("acorn", "yak"), ("2", "-2"), ("2", "2.5"), ("[", "")].map(
+  misshapen = [save.replace("[", ""), `{"slates":[]}`, `{"slates":{},"slates":{}}`, "[]"]
+  unsplittable = cut_short + misshapen
+  spoiled = [("acorn", "banana"), ("acorn", "yak"), ("2", "-2"), ("2", "2.5")].map(
     ((good, bad)) => save.replace(good, bad)
   )
 
-  for text in cut_short + spoiled + [save] {
+  for text in unsplittable + spoiled + [save] {
     tab.store(:local, "hopscotch", save)
     tab.reload()
 
@@ -104,11 +106,35 @@ test "however a save is cut short or spoiled, the player keeps their hats or is 
     tab.store(:local, "hopscotch", text)
     wait(1s)
     expect tab.count(css("nav .earned")) == 3 and not tab.is_visible(damaged_save_notice)
+    expect not tab.is_visible(damaged_lesson_notice)
     tab.reload()
     wait(1m)
     expect tab.count(css("nav .earned")) == if text == save { 3 } else { 0 }
-    expect tab.is_visible(damaged_save_notice) == (text != save)
+    expect tab.is_visible(damaged_save_notice) == unsplittable.has(text)
+    expect tab.is_visible(damaged_lesson_notice) == spoiled.has(text)
   }
+}
+
+test "a page that's open mends a damaged lesson with its next move, and keeps the others' news" {
+  tab = open_tab("/?lesson=1")
+  chalk(tab, "banana acorn")
+  slates = `"vowel_first":{"court":{"words":["yak"]}},"double":{"court":{"words":["wig"]}}`
+  tab.store(:local, "hopscotch", `{"slates":{` + slates + `}}`, is_heard: each(true, false))
+  wait(1s)
+  tab.click("Lesson 2: Seeing double")
+  chalk(tab, "egg")
+  expect not tab.is_visible(damaged_lesson_notice)
+  tab.visit("/?lesson=2")
+  expect squares(tab) == ["wig", "egg"] and not tab.is_visible(damaged_lesson_notice)
+  tab.click("Lesson 1: First steps")
+  expect squares(tab) == ["banana", "acorn"] and tab.has_text(css(".secret h2"), "best: 2 words")
+}
+
+test "a page that's open tells of a damaged lesson that it can't mend" {
+  tab = open_tab("/?lesson=1")
+  tab.store(:local, "hopscotch", `{"slates":{"double":null}}`, is_heard: each(true, false))
+  chalk(tab, "egg")
+  expect tab.is_visible(damaged_lesson_notice)
 }
 
 // A lesson that's been taught, one that's half done, and a made-up secret.
