@@ -1,5 +1,5 @@
 import test_tabs { BrowserTab, css, open_tab, wait }
-import ./helpers { chalk }
+import ./helpers { chalk, classic }
 
 with test_tabs
 
@@ -61,4 +61,23 @@ test "whichever square or word has the focus is in view, even beside the tallest
   tab.focus("Rub out bib, forbidden")
   expect_focus_in_view(tab, "tab", height)
   expect_focus_in_view(tab, "shift+tab", height)
+}
+
+// Where an element's middle is on the page, however that's scrolled.
+fn places_of(tab: BrowserTab, target: Str) -> List<(F64, F64)> {
+  page = tab.bounding_box(css(".page"))
+  tab.bounding_boxes(target).map(box => {
+    ((box.x + box.width / 2.0 - page.x).round(), (box.y + box.height / 2.0 - page.y).round())
+  })
+}
+
+test "the words stay where they are as the best score appears" {
+  set_time_limit(120s)
+  tab = open_tab(classic)
+  tab.resize(each(340, 390, 768), 800)
+  start = places_of(tab, "ant")
+  for move in ["attic", "bell", "igloo", "ant", "Wash it all away"] {
+    tab.click(move)
+    expect places_of(tab, "ant") == start
+  }
 }
