@@ -81,3 +81,42 @@ test "the words stay where they are as the best score appears" {
     expect places_of(tab, "ant") == start
   }
 }
+
+// Phones, a spread of larger windows, and both sides of each width at which the layout changes.
+const widths = [320, 360, 412, 480, 600, 601, 760, 761, 900, 1100, 1101, 1170, 1240, 1241, 1640]
+
+// The page's height counts too. If it shrinks, a window that's scrolled to the end scrolls back,
+// and if it grows, a scroll bar may push the words aside.
+data Layout { words: List<(F64, F64)>, page_height: F64 }
+
+fn layout_at(tab: BrowserTab, width: Int) -> Layout {
+  tab.resize(width, 900)
+  Layout { words: places_of(tab, css(".word")), page_height: tab.bounding_box(css(".page")).height }
+}
+
+// A search of random games found the first two, for a tall notebook and a long-winded guess. The
+// others have a long heading and a tall report, and a best score that goes from none to 12 to 11.
+table Game | address: Str                        | rounds: Str {
+  notebook | "/?secret=not-zigzag-or-mirror"     | "emu toot onion bib pup oboe sock puddle parrot jam turnip, toot"
+  bubble   | "/?secret=not-zigzag-and-not-early" | "egg sock puddle banana wig sofa toad balloon, puddle"
+  heading  | "/?lesson=9"                        | "bib radar engine, alarm, bib"
+  best     | "/?lesson=1"                        | "acorn alarm ant apple attic eel egg emu ewe owl oboe banana, ant"
+}
+
+test "at every width, no move shifts a word, and what he says fits the scene" {
+  set_time_limit(120s)
+  game = each(Game.all)
+  tab = open_tab(game.address)
+  tab.set_frame_rate(4)
+  at_first = widths.map(width => layout_at(tab, width))
+  for round in game.rounds.split(',') {
+    chalk(tab, round)
+    if tab.is_visible("Hint") { tab.click("Hint") }
+    wait(8s)
+    for at, width in widths {
+      expect (width, layout_at(tab, width)) == (width, at_first[at])
+      (scene, bubble) = (tab.bounding_box(css(".scene")), tab.bounding_box(css(".bubble")))
+      expect scene.y <= bubble.y and bubble.y + bubble.height <= scene.y + scene.height
+    }
+  }
+}
