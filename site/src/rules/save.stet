@@ -25,8 +25,8 @@ fn salvage(text: Str) -> Progress {
   var progress = Progress {}
   for entry in slates.root().entries() {
     // If a code comes twice, there's no telling which slate is really its own.
-    is_repeated = progress.slates.swap_remove(entry.name) is not none
-      or progress.smudged.has(entry.name)
+    is_repeated =
+      progress.slates.swap_remove(entry.name) is not none or progress.smudged.has(entry.name)
     match json.try_decode<Slate>(entry.value.json()) {
       some(slate) if not is_repeated => progress.slates[entry.name] = slate
       else => _ = progress.smudged.add(entry.name)
@@ -49,7 +49,9 @@ pub fn Progress.mend(edit self, known: Progress) {
 
 pub fn Progress.play(edit self, secret: Rule, move: Move) {
   // A move never changes another secret's slate.
-  claim every code: Text { code == secret.code() or @slates.get(code) == (old @slates).get(code) }
+  claim every code: Text {
+    code == secret.code() or @slates.get(code) == (old @slates).get(code)
+  }
 
   @slates.get_or_insert(secret.code(), Slate()).play(secret, move)
 }
