@@ -40,6 +40,8 @@ things about what words mean, but a secret is only ever about spelling.
   after a move in a tab that hadn't yet heard of such a change.
 - Whenever the squares are empty, he says good evening.
 
+**The words stay put.** No move shifts them on the page, at any width from 320 px up.
+
 **What's kept.** Each secret has its own squares and best score.
 
 - A readable best score is taken on trust. Whoever edits one cheats only themselves.

@@ -120,3 +120,10 @@ test "at every width, no move shifts a word, and what he says fits the scene" {
     }
   }
 }
+
+test "the longest best score fits the room that's kept for it" {
+  tab = open_tab("/?lesson=1")
+  chalk(tab, "acorn alarm ant apple attic eel egg emu ewe owl oboe banana")
+  expect tab.texts(css(".best")) == ["· Your best: 12 words"]
+  expect not tab.overflows_horizontally(css(".best"))
+}

@@ -93,8 +93,10 @@ view Secret(topic: Topic, number: Int?, best: Int?) {
   <section class="secret">
     <h2>
       if number is some(place) { "Lesson {place} · " }
-      {topic.title}
-      if best is some(words) { " · Your best: {words.with_noun("word", "words")}" }
+      "{topic.title} "
+      <span class="best">
+        if best is some(words) { "· Your best: {words.with_noun("word", "words")}" }
+      </span>
     </h2>
     <p class="rule">
       "Your secret: a word is allowed " <strong>{topic.secret.phrase()}</strong> "."

@@ -8,13 +8,15 @@
   box-shadow: 0 4px 10px rgb(0 0 0 / .35);
 }
 
+/* Its height never depends on the bubble, or the words below would move as they're being picked. */
 .stage {
   position: relative;
   display: grid;
-  grid-template-columns: minmax(0, 800px) minmax(290px, 1fr);
+  grid-template: 100% / minmax(0, 800px) minmax(290px, 1fr);
   gap: 20px;
   box-sizing: border-box;
   max-width: var(--page-width);
+  height: clamp(215px, 25vw, 274px);
   margin: 0 auto;
   padding: 0 var(--gutter);
 }
@@ -66,9 +68,8 @@
   :global(html) { scroll-padding-top: 310px }
 }
 
-/* The bubble keeps one height, or the words below would move just as they're being picked. */
-@media (max-width: 1100px) {
-  .stage { height: clamp(215px, 25vw, 274px) }
+/* In a narrower bubble, his longest speeches fit the stage only in smaller type. */
+@media (max-width: 1240px) {
   .bubble { margin: 0; padding: 10px 14px 8px }
   .greeting { font-size: 15px }
   .guess { font-size: 17px }
