@@ -36,9 +36,14 @@ things about what words mean, but a secret is only ever about spelling.
 - After a rub-out that leaves some words, he says "No more SOFA? I shall forget that I saw it.", and
   then "Then I must think again:" if his guess changed, or "No matter. I still think:" if it didn't.
 - When he finds words without having seen the move, he remarks on the last, and says "Where was I?
-  Ah, yes:". That's on opening a lesson, and after another tab has changed its squares. It's also
-  after a move in a tab that hadn't yet heard of such a change.
+  Ah, yes:". That's on opening a lesson, after "Put them back", and after another tab has changed
+  its squares. It's also after a move in a tab that hadn't yet heard of such a change.
 - Whenever the squares are empty, he says good evening.
+
+**After a wash,** the same button reads "Put them back", and restores those words in their order,
+with his guess and the best score as they were. The offer is made only in the tab that washed. It
+ends when a word is chalked in that lesson, in any tab, or when the player leaves the lesson or
+reloads.
 
 **The words stay put.** No move shifts them on the page, at any width from 320 px up.
 

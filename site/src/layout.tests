@@ -76,7 +76,7 @@ test "the words stay where they are as the best score appears" {
   tab = open_tab(classic)
   tab.resize(each(340, 390, 768), 800)
   start = places_of(tab, "ant")
-  for move in ["attic", "bell", "igloo", "ant", "Wash it all away"] {
+  for move in ["attic", "bell", "igloo", "ant", "Wash it all away", "Put them back"] {
     tab.click(move)
     expect places_of(tab, "ant") == start
   }
@@ -109,8 +109,8 @@ test "at every width, no move shifts a word, and what he says fits the scene" {
   tab = open_tab(game.address)
   tab.set_frame_rate(4)
   at_first = widths.map(width => layout_at(tab, width))
-  for round in game.rounds.split(',') {
-    chalk(tab, round)
+  for round in game.rounds.split(',').list() + ["Wash it all away", "Put them back"] {
+    if round is "Wash it all away" | "Put them back" { tab.click(round) } else { chalk(tab, round) }
     if tab.is_visible("Hint") { tab.click("Hint") }
     wait(8s)
     for at, width in widths {

@@ -32,7 +32,7 @@ pub fn lead_in(lesson: Lesson, turn: Turn?) -> Str {
     :chalk(_) if has_stayed => "It's just as I thought:"
     :chalk(_) if lesson.is_learned() => "Oh! Now it dawns on me:"
     :chalk(_) => changes_of_mind[(lesson.examples.size - 1) % changes_of_mind.size]
-    :wash => finding_his_place
+    :wash | :put_back(_) => finding_his_place
   }
 }
 

@@ -58,15 +58,20 @@ test "through a game in two tabs, what he says is about what just happened" {
         tab.back()
       }
       2 if not words.is_empty() => tab.click("Wash it all away")
-      3 | 4 => {
+      3 if not words.is_empty() => {
+        tab.click("Wash it all away")
+        tab.click("Put them back")
+        expect squares(tab) == words and guess(tab) == guess_before
+      }
+      4 | 5 => {
         other.reload()
         chalk(other, if dice.below(2) == 0 { word } else { "{word} {word}" })
       }
-      5 => {
+      6 => {
         behind_the_back_of(tab, it => chalk(it, "wig"))
         chalk(tab, word)
       }
-      6 => {
+      7 => {
         // A move in some other lesson is nothing to him.
         chalk(neighbor, word)
         wait(100ms)

@@ -19,7 +19,10 @@ pub Slate is Json
 
 pub fn Slate.new() -> Slate { Slate {} }
 
-pub type Move = chalk(Word) | rub_out(Word) | wash
+// What a wash took, and the stamp that it left on the slate.
+pub data Washed { court: Court, stamp: u32 }
+
+pub type Move = chalk(Word) | rub_out(Word) | wash | put_back(Washed)
 
 pub fn Slate.play(edit self, secret: Rule, move: Move) {
   // A move does what it says to the twelve squares, and nothing more.
@@ -32,10 +35,16 @@ pub fn Slate.play(edit self, secret: Rule, move: Move) {
     }
     :rub_out(word) => @court.words == before.filter(other => other != word)
     :wash => @court.words.is_empty()
+    :put_back(washed) => if before.is_empty() and old @stamp == washed.stamp {
+      @court.words == washed.court.words
+    } else {
+      @court.words == before
+    }
   }
 
-  // Only a lesson that succeeds is scored, and the best score is never lost.
-  claim if Lesson(secret, @court.words).is_learned() {
+  // Only a lesson that succeeds is scored, and the best score is never lost. Washing and putting
+  // back don't touch it.
+  claim if move is not (:wash | :put_back(_)) and Lesson(secret, @court.words).is_learned() {
     @best == some(min(@court.words.size, (old @best) else @court.words.size))
   } else {
     @best == old @best
@@ -49,10 +58,11 @@ pub fn Slate.play(edit self, secret: Rule, move: Move) {
     :chalk(word) => @court.chalk(word)
     :rub_out(word) => @court.rub_out(word)
     :wash => @court = Court()
+    :put_back(washed) => if word_count == 0 and @stamp == washed.stamp { @court = washed.court }
   }
 
   if @court.words.size != word_count { @stamp = @stamp +% 1 }
-  if Lesson(secret, @court.words).is_learned() {
+  if move is (:chalk(_) | :rub_out(_)) and Lesson(secret, @court.words).is_learned() {
     @best = min(@court.words.size, @best else @court.words.size)
   }
 }

@@ -42,6 +42,14 @@ pub view Classroom(topic: Topic, number: Int? = none, children: view()) {
 
   live is_perfect = @lesson.is_learned() and @court.words.size == topic.fewest
 
+  // A browser may keep a page that's been left just as it was, for the Back button.
+  task forget_on_leaving {
+    loop {
+      await Window.wait_for(["pagehide"])
+      @last_turn = none
+    }
+  }
+
   fn play(move: Move) { @last_turn = progress.play(topic.secret, move) }
 
   fn choose(word: Word) {
@@ -61,8 +69,10 @@ pub view Classroom(topic: Topic, number: Int? = none, children: view()) {
       <Squares
         examples={@lesson.examples}
         tallies={ruled_out_by_each(@misunderstandings, @court.words)}
+        washed={@turn?.washed()}
         on.rub_out={play(:rub_out(value))}
         on.clear={play(:wash)}
+        on.put_back={play(:put_back(value))}
       />
       <WordBox
         lesson={@lesson}

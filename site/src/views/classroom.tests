@@ -39,7 +39,7 @@ test "a word is rubbed out from its square or by choosing it again, and he forge
   chalk(tab, "bell")
   expect squares(tab) == ["sofa"] and guess(tab) == "A word is allowed under no circumstances."
   tab.click("Wash it all away")
-  expect squares(tab) == [] and tab.is_disabled("Wash it all away")
+  expect squares(tab) == [] and tab.is_enabled("Put them back")
 }
 
 test "a thirteenth word is refused until there's room" {

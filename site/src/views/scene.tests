@@ -97,4 +97,5 @@ test "rubbing out every word takes him back to his greeting" {
     "Until you chalk an example, I shall assume:",
   ]
   expect tab.has_text(css(".secret h2"), "Your best: 2 words")
+  expect not tab.is_visible("Put them back") and tab.is_disabled("Wash it all away")
 }

@@ -1,5 +1,6 @@
 // The hopscotch court, with an example in each square that's been used.
 import ../rules/court { square_count }
+import ../rules/slate { Washed }
 import ../rules/visitor { Example }
 import ../rules/words { Word }
 import ./chalk { Chalk, Mark, label }
@@ -10,8 +11,16 @@ const outlines: List<Literal> = [
   "M0 2Q50 1 98 3Q97 22 99 41Q50 43 3 43Q1 22 2 0",
 ]
 
-// `tallies` says how many misunderstandings each example has ruled out.
-pub view Squares(examples: [Example], tallies: [Int], on.rub_out: Word, on.clear) {
+// `tallies` says how many misunderstandings each example has ruled out, and `washed` is what can be
+// put back.
+pub view Squares(
+  examples: [Example],
+  tallies: [Int],
+  washed: Washed?,
+  on.rub_out: Word,
+  on.clear,
+  on.put_back: Washed,
+) {
   <section class="court" aria-label="Your squares">
     <ol tabindex="-1">
       for at in 0..square_count {
@@ -33,8 +42,13 @@ pub view Squares(examples: [Example], tallies: [Int], on.rub_out: Word, on.clear
         </li>
       }
     </ol>
-    <button class="ghost small" disabled={examples.is_empty()} on.click={on.clear()}>
-      "Wash it all away"
+    // One button does both, so it keeps the keyboard's focus.
+    <button
+      class="ghost small"
+      disabled={examples.is_empty() and washed is none}
+      on.click={if washed is some(words) { on.put_back(words) } else { on.clear() }}
+    >
+      if washed is none { "Wash it all away" } else { "Put them back" }
     </button>
   </section>
 }
