@@ -1,0 +1,94 @@
+// Serves the built site, and drives Chromium at it through the DevTools protocol.
+import { spawn, spawnSync } from "node:child_process";
+import { once } from "node:events";
+import { mkdtemp, readFile, rm } from "node:fs/promises";
+import { createServer } from "node:http";
+import { tmpdir } from "node:os";
+import { extname, join } from "node:path";
+
+const types = { ".html": "text/html", ".js": "text/javascript", ".svg": "image/svg+xml" };
+
+async function serve(site) {
+  const server = createServer(async (request, response) => {
+    const path = new URL(request.url, "http://127.0.0.1").pathname.replace(/\/$/, "/index.html");
+    const body = await readFile(join(site, path)).catch(() => null);
+    response.writeHead(body ? 200 : 404, { "content-type": types[extname(path)] ?? "text/plain" });
+    response.end(body);
+  });
+
+  await once(server.listen(0, "127.0.0.1"), "listening");
+  return server;
+}
+
+function findChromium() {
+  const { CHROME, CHROME_PATH } = process.env;
+  const names = [CHROME, CHROME_PATH, "chromium", "chromium-browser", "google-chrome"];
+  const found = names.find(name => name && spawnSync(name, ["--version"]).status === 0);
+  if (!found) throw new Error("this needs Chromium, on PATH or in CHROME_PATH");
+  return found;
+}
+
+// Gives a function that sends one command down Chromium's pipe, and waits for its result.
+function connect(chromium) {
+  const waiting = new Map();
+  let lastId = 0, unread = "";
+  chromium.stdio[4].setEncoding("utf8").on("data", text => {
+    const messages = (unread + text).split("\0");
+    unread = messages.pop();
+    for (const reply of messages.map(message => JSON.parse(message))) waiting.get(reply.id)?.(reply);
+  });
+
+  return async (method, params, sessionId) => {
+    const id = ++lastId;
+    chromium.stdio[3].write(JSON.stringify({ id, method, params, sessionId }) + "\0");
+    const { result, error } = await new Promise(resolve => waiting.set(id, resolve));
+    if (error) throw new Error(`${method}: ${error.message}`);
+    return result;
+  };
+}
+
+// Calls `steps` with a tab, and cleans up after it. Chromium is stopped if that takes too long.
+export async function withTab(site, steps) {
+  const program = findChromium();
+  const [server, profile] = [await serve(site), await mkdtemp(join(tmpdir(), "hopscotch-"))];
+
+  // Its sandbox won't start in a container, and it opens nothing but our own page.
+  const flags = ["--headless", "--no-sandbox", "--remote-debugging-pipe"];
+  const chromium = spawn(program, [...flags, `--user-data-dir=${profile}`], {
+    stdio: ["ignore", "ignore", "ignore", "pipe", "pipe"],
+    timeout: 120_000,
+  });
+  const exited = once(chromium, "exit");
+  const command = connect(chromium);
+
+  async function play() {
+    const { targetId } = await command("Target.createTarget", { url: "about:blank" });
+    const { sessionId } = await command("Target.attachToTarget", { targetId, flatten: true });
+    const send = (method, params) => command(method, params, sessionId);
+
+    // Runs a function in the page.
+    async function run(code, ...values) {
+      const expression = `(${code})(...${JSON.stringify(values)})`;
+      const reply = await send("Runtime.evaluate", { expression, awaitPromise: true, returnByValue: true });
+      if (reply.exceptionDetails) throw new Error(reply.exceptionDetails.exception.description);
+      return reply.result.value;
+    }
+
+    async function visit(path) {
+      const url = `http://127.0.0.1:${server.address().port}${path}`;
+      await send("Page.navigate", { url });
+      while (!(await run(url => location.href === url && document.readyState === "complete", url)));
+    }
+
+    await steps({ send, run, visit });
+  }
+
+  try {
+    await Promise.race([play(), exited.then(() => Promise.reject(new Error("Chromium stopped")))]);
+  } finally {
+    command("Browser.close");
+    await exited;
+    server.close();
+    await rm(profile, { recursive: true, force: true, maxRetries: 5 });
+  }
+}
