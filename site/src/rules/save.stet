@@ -15,21 +15,16 @@ Unread is Json
 // This is none if the text can't be split into slates at all.
 pub fn read_save(text: Str) -> Progress? {
   if json.try_decode<Progress>(text) is some(whole) { return whole }
-  salvage(text) catch _ { none }
-}
+  unread = try json.try_decode<Unread>(text)
+  if not unread.slates.text().starts_with("\{") { return none }
 
-// Reads each slate by itself. The options keep what's odd about one from stopping the rest.
-fn salvage(text: Str) -> Progress {
-  options = json.Options { allow_duplicates: true, keep_deeper_raw: true }
-  slates = json.parse_with(json.decode<Unread>(text).slates.text(), options)
-  var progress = Progress {}
-  for entry in slates.root().entries() {
+  var progress = Progress {}, parts = json.Parts.of(unread.slates.text())
+  while parts.next_member() is some((code, written)) {
     // If a code comes twice, there's no telling which slate is really its own.
-    is_repeated =
-      progress.slates.swap_remove(entry.name) is not none or progress.smudged.has(entry.name)
-    match json.try_decode<Slate>(entry.value.json()) {
-      some(slate) if not is_repeated => progress.slates[entry.name] = slate
-      else => _ = progress.smudged.add(entry.name)
+    is_repeated = progress.slates.swap_remove(code) is not none or progress.smudged.has(code)
+    match json.try_decode<Slate>(written) {
+      some(slate) if not is_repeated => progress.slates[code] = slate
+      else => _ = progress.smudged.add(code)
     }
   }
 
