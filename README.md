@@ -16,10 +16,10 @@ words as you can, and it dawns on him.
 Your squares and best scores are kept in the browser. The page is written in Stet, whose pages are
 experimental, and it has only been tried in Chromium. It needs Node 22.15 or later to build.
 
-    stet run --watch    # serves it at http://127.0.0.1:8080
-    stet test           # runs the tests, a few of which need Chromium
-    stet prove          # proves the claims
-    stet release        # writes the site to site/dist
+    stet run --watch     # serves it at http://127.0.0.1:8080
+    stet test --scripts  # runs the tests, a few of which need Chromium
+    stet prove           # proves the claims
+    stet release         # writes the site to site/dist
 
 ## The rules that it keeps
 
@@ -56,7 +56,7 @@ reloads.
 - If one saved lesson or made-up secret is damaged, or is there twice, only its squares and best
   score go. The player is told on each visit, until a move writes the save again.
 - If a save can't be split into lessons at all, the player is told, and starts afresh.
-- A page that's open when the damage is done goes on with what it had, and its next move saves that.
+- A page that's open when the damage is done goes on with what it had, and its next move saves it.
 
 **Proved,** for every secret and every choice of examples:
 
@@ -76,13 +76,18 @@ reloads.
 - The squares never hold more than twelve words, or one word twice. Chalking puts a new word in the
   next square, if there is one. Rubbing out takes just that word, and the others keep their order.
   Washing takes them all.
-- A move changes the best score only if the lesson then succeeds, and never makes it worse.
+- Washing and putting back leaves the squares, his guess and the best score as they were. Putting
+  back never covers a word that's in the squares.
+- A move changes the best score only if the lesson then succeeds, and never makes it worse. It
+  changes nothing that's kept under another secret's name.
+- Given the squares that were shown before a move, he never says that his guess has stayed when it
+  has changed, or that it has changed when it has stayed.
 
-**The proofs stop** at the values in site/src/rules and hopping.stet. They don't cover what the page
-passes to those functions, or what it draws from their answers. They take as given which words a
-rule allows, and how much fuss it is. They say what the search finds, but not that it ends. The
-minimum is proved of `Topic.new`, which is the only way to make a Topic, so any other way that's
-added needs the same claims.
+**The proofs stop** at the values in site/src/rules, hopping.stet and speech.stet. They don't cover
+what the page passes to those functions, or what it draws from their answers. They take as given
+which words a rule allows, and how much fuss it is. They say what the search finds, but not that it
+ends. The minimum is proved of `Topic.new`, which is the only way to make a Topic, so any other way
+that's added needs the same claims.
 
 **Only tested:**
 
@@ -97,18 +102,26 @@ added needs the same claims.
 - That the page shows the true labels, guess, yellow dots, test hops and minimum. Every lesson is
   played beside the plain version, once with hints and once at random.
 - That the blue marks are those of the misunderstanding that's picked in the list.
+- That the dots and marks can be seen. test/dots.mjs finds them in a picture of the page, at three
+  widths.
+- Which of his lines he says after what, and when "Put them back" is offered. Both are tried in two
+  tabs, including one that misses the other's moves.
+- That a damaged lesson is told apart from the rest, which load as they were left. Twelve kinds of
+  damage are tried.
+- That no move shifts a word or changes the page's height, at fifteen widths. On a phone that
+  relies on the notebook fitting in 380 px, and the tallest that was found takes 362.
 - That the square or word with the keyboard's focus is never hidden, at six sizes of window.
 - That the chalk spells each word, and that a tick means allowed. The tests read the strokes back,
   against a list of shapes that was checked by eye.
 - That there are five test words. Also the squares' tallies, the stars, saving, links, and the rest
   of what the page says.
 
-**Checked at run time:** a save is used only if every lesson's squares hold at most twelve different
-words from the vocabulary. Its best scores are taken on trust. A link's secret is used only if it's
-about spelling, and allows some words and forbids others. The player is told if either is refused.
+**Checked at run time:** a saved lesson is used only if its squares hold at most twelve different
+words from the vocabulary. A link's secret is used only if it's about spelling, and allows some
+words and forbids others. The player is told if either is refused.
 
-No test listens to the sounds or watches the animations. None sees a color either: the one for green
-and pink reads the style sheets.
+No test listens to the sounds or watches the animations. The only colors that one sees are those of
+the dots and marks: the test for green and pink reads the style sheets.
 
 ## Where things are
 
@@ -118,7 +131,7 @@ and pink reads the style sheets.
 | rules/proofs/ | The lemmas for the search and the misunderstandings |
 | rules/english.tests, rules/plain_game.tests, views/handwriting.tests | The tests' own ways to read a phrase, play the game and read chalk. Keep them apart from the code that they check. |
 | views/ | The drawings and controls, each with its style sheet. classroom.stet puts a lesson together. |
-| app.stet, progress.stet | Which lesson the address names, and what the browser keeps |
+| app.stet, progress.stet | Which lesson the address names, and what the browser keeps. rules/save.stet reads it back. |
 | hopping.stet, speech.stet, remarks.stet, sound.stet | How the visitor moves, talks and sounds |
 
 The page uses Stet's look, icons, dialogs, toasts and tooltips. It leaves out widgets/tabs, since
