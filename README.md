@@ -8,13 +8,17 @@ words as you can, and it dawns on him.
 
 - **Pick a word** to chalk it in one of the twelve squares, and pick it again to rub it out. A
   yellow dot means that he has that word wrong.
-- **Look ahead** in the list of what he'll try next. Picking one marks the words that rule it out,
-  for as long as it's on the list.
-- **Earn three hats** in each of twelve lessons by using the fewest words possible. Hints are free.
+- **Look ahead** in the list of what he'll try next, or of what's hardest to rule out. Pick some,
+  and blue marks go on the words that rule out all of those.
+- **Look through the telescope** to see how many stars each word would put out, or bring back.
+- **Earn three hats** in each of twelve lessons by using the fewest words possible. Hints and the
+  telescope cost no hats.
+- **Earn a rosette** by doing that without either.
 - **Make up a secret** with the pencil, and send its address to a friend.
 
-Your squares and best scores are kept in the browser. The page is written in Stet, whose pages are
-experimental, and it has only been tried in Chromium. It needs Node 22.15 or later to build.
+Your squares, best scores and rosettes are kept in the browser. The page is written in Stet, whose
+pages are experimental, and it has only been tried in Chromium. It needs Node 22.15 or later to
+build.
 
     stet run --watch     # serves it at http://127.0.0.1:8080
     stet test --scripts  # runs the tests, a few of which need Chromium
@@ -45,16 +49,51 @@ with his guess and the best score as they were. The offer is made only in the ta
 ends when a word is chalked in that lesson, in any tab, or when the player leaves the lesson or
 reloads.
 
-**The words stay put.** No move shifts them on the page, at any width from 320 px up.
+**The telescope** belongs to one tab, and is off whenever a lesson is opened. While it's on:
 
-**What's kept.** Each secret has its own squares and best score.
+- A word that isn't chalked shows how many stars chalking it would put out, as "−119", or nothing if
+  none. It does so even when the squares are full, and there's no room to chalk it.
+- A chalked word shows how many would come back if it alone were rubbed out, as "+293", or "spare"
+  if none. Its square shows that in place of the tally.
 
-- A readable best score is taken on trust. Whoever edits one cheats only themselves.
-- A made-up secret that's worded like a lesson is that lesson's secret, and shares its squares and
-  best score.
+**The lists.** A lesson opens on "Next up his sleeve", which has the four that follow his guess.
+"Hardest to rule out" has the four that the fewest words rule out, of all that are left, his guess
+included. Ties go in the order that he thinks of them. A pick counts only while it's in the list
+that's chosen, and counts again if it comes back. Folding the list away on a phone keeps its picks.
+
+**Help.** A secret's squares become helped when the player asks for a hint, turns the telescope on,
+or moves while it's on. Lists and picks aren't help.
+
+- That lasts, through reloads and in every tab, until a move takes the last word from the squares
+  with that tab's telescope off. Words that were helped when washed are helped when put back.
+- A hint shows only while the squares are helped, so an old one can't be had again for nothing.
+- Hints, the telescope, lists and picks never change the squares, his guess, what he says, the best
+  score or the offer to put words back. But help is saved, so a tab that had missed another's move
+  learns of it then.
+
+**The rosette** is earned by chalking or rubbing out a word, so that unhelped squares hold a
+shortest lesson. Putting words back doesn't earn it. It's the secret's for good, and shows on the
+lesson's link and in every later report, which adds "won earlier" if these squares wouldn't earn it.
+
+The page can't know what a player remembers. Someone who takes hints, washes, and chalks the same
+words again earns the rosette. So does someone who reads them off a telescope that was left on in
+another tab.
+
+**The words stay put.** No move shifts them on the page, at any width from 320 px up. Nor does
+switching the telescope or the list, or "Helped" or a rosette appearing.
+
+**On a phone,** which is 760 px wide or less, the count, Hint and the telescope stay at the foot of
+the window, and "List" opens the list above them. At 340 by 640, each lesson opens with a row of
+words in view.
+
+**What's kept.** Each secret has its own squares, best score and rosette, and is helped or not.
+
+- A save from before there were rosettes keeps its squares and hats, and starts unhelped, with none.
+- A readable best score or rosette is taken on trust. Whoever edits one cheats only themselves.
+- A made-up secret that's worded like a lesson is that lesson's secret, and shares all that's kept.
 - A made-up secret is found again by its address.
-- If one saved lesson or made-up secret is damaged, or is there twice, only its squares and best
-  score go. The player is told on each visit, until a move writes the save again.
+- If one saved lesson or made-up secret is damaged, or is there twice, only what's kept for it
+  goes. The player is told on each visit, until a move or some help writes the save again.
 - If a save can't be split into lessons at all, the player is told, and starts afresh.
 - A page that's open when the damage is done goes on with what it had, and its next move saves it.
 
