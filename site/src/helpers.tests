@@ -4,10 +4,21 @@ import test_tabs { BrowserTab, css, open_blank_tab }
 pub const classic = "/?lesson=7"
 
 pub fn chalk(tab: BrowserTab, words: Str) {
-  for word in words.words() { tab.click(css(".word", text: word)) }
+  for word in words.words() { tab.click(word) }
 }
 
 pub fn squares(tab: BrowserTab) -> List<Text> { tab.texts(css(".example .sr-only")) }
+
+// What the telescope shows on each of these words, or "" for one with no figure.
+pub fn figures(tab: BrowserTab, words: Str) -> List<Text> {
+  shown = tab.texts(css(".word"))
+  words.words().map(word => {
+    text = shown.first_where(it => it.starts_with(word)) else panic("{word} isn't there")
+    Text(text.replace(word, "").trim())
+  })
+}
+
+pub fn stars_left(tab: BrowserTab) -> Text { tab.texts(css(".notebook h2 strong")).join("") }
 
 pub fn guess(tab: BrowserTab) -> Text { tab.texts(css(".guess")).join("") }
 

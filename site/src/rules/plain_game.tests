@@ -51,6 +51,18 @@ pub fn PlainVisitor.misunderstandings_left(self, chalked: [Word]) -> Int {
   Set.of(@ideas.map(idea => idea.mistakes).filter(it => it != 0 and (it & shown) == 0)).size
 }
 
+// What the telescope should show on a word, which is found by picking it and counting again.
+pub fn PlainVisitor.figure(self, chalked: [Word], word: Word) -> Text {
+  now = @misunderstandings_left(chalked)
+  if chalked.has(word) {
+    back = @misunderstandings_left(chalked.filter(other => other != word)) - now
+    if back == 0 { "spare" } else { "+{back.with_commas()}" }
+  } else {
+    out = now - @misunderstandings_left(chalked + [word])
+    if out == 0 { "" } else { "−{out.with_commas()}" }
+  }
+}
+
 // Tries every choice of one word, then of two, and so on.
 pub fn PlainVisitor.fewest_words(self) -> Int {
   var count = 0

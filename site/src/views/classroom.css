@@ -47,5 +47,5 @@ aside { grid-area: notes; display: grid; align-content: start; gap: 12px }
    that leaves room for some words. The padding keeps the focus out from under it. */
 @media (max-width: 760px) and (min-height: 300px) {
   aside.learned { grid-row: 1 / -1; align-self: end; position: sticky; bottom: 0; z-index: 2; background: var(--asphalt) }
-  :global(html:has(aside.learned)) { scroll-padding-bottom: 240px }
+  :global(html:has(aside.learned)) { scroll-padding-bottom: 260px }
 }

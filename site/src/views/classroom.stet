@@ -6,10 +6,11 @@ import ../rules/misunderstandings { misunderstandings_of, ruled_out_by_each }
 import ../rules/plan
 import ../rules/rule { Rule }
 import ../rules/slate { Move }
+import ../rules/telescope { Sighting, sighting_of }
 import ../rules/topic { Topic }
 import ../rules/turn { Turn }
 import ../rules/words { Word }
-import ./hint { HintBox }
+import ./aids { Aids }
 import ./notebook { Notebook, listed_from }
 import ./report { Report }
 import ./scene { Scene }
@@ -40,6 +41,13 @@ pub view Classroom(topic: Topic, number: Int? = none, children: view()) {
     none
   }
 
+  var is_telescope_on = false
+  live sightings = if @is_telescope_on {
+    Map.of(Word.all, word => (word, sighting_of(word, @misunderstandings, @court.words)))
+  } else {
+    Map<Word, Sighting>()
+  }
+
   live is_perfect = @lesson.is_learned() and @court.words.size == topic.fewest
 
   // A browser may keep a page that's been left just as it was, for the Back button.
@@ -47,6 +55,7 @@ pub view Classroom(topic: Topic, number: Int? = none, children: view()) {
     loop {
       await Window.wait_for(["pagehide"])
       @last_turn = none
+      @is_telescope_on = false
     }
   }
 
@@ -69,6 +78,7 @@ pub view Classroom(topic: Topic, number: Int? = none, children: view()) {
       <Squares
         examples={@lesson.examples}
         tallies={ruled_out_by_each(@misunderstandings, @court.words)}
+        sightings={@sightings}
         washed={@turn?.washed()}
         on.rub_out={play(:rub_out(value))}
         on.clear={play(:wash)}
@@ -77,6 +87,7 @@ pub view Classroom(topic: Topic, number: Int? = none, children: view()) {
       <WordBox
         lesson={@lesson}
         studied={@studied}
+        sightings={@sightings}
         hinted={@hint?.word()}
         on.choose={choose(value)}
       />
@@ -91,9 +102,14 @@ pub view Classroom(topic: Topic, number: Int? = none, children: view()) {
             on.study={@picked = if @picked == value { none } else { value }}
           />
         }
-        if not @is_perfect {
-          <HintBox hint={@hint} fewest={topic.fewest} on.ask={@asked_about = @court.words}/>
-        }
+        <Aids
+          hint={@hint}
+          can_hint={not @is_perfect}
+          fewest={topic.fewest}
+          is_telescope_on={@is_telescope_on}
+          on.ask={@asked_about = @court.words}
+          on.switch_telescope={@is_telescope_on = not @is_telescope_on}
+        />
       </aside>
     </div>
   </main>

@@ -1,6 +1,7 @@
 // The hopscotch court, with an example in each square that's been used.
 import ../rules/court { square_count }
 import ../rules/slate { Washed }
+import ../rules/telescope { Sighting }
 import ../rules/visitor { Example }
 import ../rules/words { Word }
 import ./chalk { Chalk, Mark, label }
@@ -11,11 +12,12 @@ const outlines: List<Literal> = [
   "M0 2Q50 1 98 3Q97 22 99 41Q50 43 3 43Q1 22 2 0",
 ]
 
-// `tallies` says how many misunderstandings each example has ruled out, and `washed` is what can be
-// put back.
+// `tallies` says how many misunderstandings each example has ruled out. `sightings` is empty unless
+// the telescope is on, and `washed` is what can be put back.
 pub view Squares(
   examples: [Example],
   tallies: [Int],
+  sightings: Map<Word, Sighting>,
   washed: Washed?,
   on.rub_out: Word,
   on.clear,
@@ -34,6 +36,7 @@ pub view Squares(
               key={example.word}
               example={example}
               tally={tallies[at]}
+              sighting={sightings.get(example.word)}
               on.click={on.rub_out(example.word)}
             />
           } else {
@@ -53,14 +56,21 @@ pub view Squares(
   </section>
 }
 
-view Chalked(example: Example, tally: Int, ...button) {
+view Chalked(example: Example, tally: Int, sighting: Sighting?, ...button) {
+  live tip = sighting?.description()
+    else "Ruled out {tally.with_noun("misunderstanding", "misunderstandings")}."
+
   <button
     class="plain example {label(example.is_allowed)}"
     aria-label="Rub out {example.word.name}, {label(example.is_allowed)}"
-    data-tip="Ruled out {tally.with_noun("misunderstanding", "misunderstandings")}. Click to rub it out."
+    aria-description={sighting?.description()}
+    data-tip="{@tip} Click to rub it out."
     ...
   >
-    <span class="tally"><Mark is_allowed={example.is_allowed}/>"{tally.with_commas()} ★"</span>
+    <span class="tally" class.sighted={sighting is not none}>
+      <Mark is_allowed={example.is_allowed}/>
+      if sighting is some(seen) { {seen.figure()} } else { "{tally.with_commas()} ★" }
+    </span>
     <Chalk text={example.word.name}/>
   </button>
 }

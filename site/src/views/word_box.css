@@ -15,8 +15,8 @@ h3 {
   position: relative;
   display: grid;
   place-items: center;
-  height: 32px;
-  padding: 0 5px;
+  height: 35px;
+  padding: 0 5px 4px;
   border: 1.5px solid transparent;
   border-radius: 7px;
   color: color-mix(in srgb, var(--tone) 90%, var(--asphalt));
@@ -31,6 +31,10 @@ h3 {
 .word[aria-pressed="true"] { color: var(--ink); background: var(--tone) }
 .word.hinted { z-index: 1; box-shadow: 0 0 0 3px var(--yellow-chalk); animation: nudge 300ms 6 alternate }
 @keyframes nudge { to { scale: 1.15 } }
+
+/* The room under a word is always there, so the telescope moves none of its letters. */
+.sighting { position: absolute; bottom: -1px; color: var(--chalk); font-size: 12px; font-weight: 400; line-height: 1 }
+.word[aria-pressed="true"] .sighting { color: inherit }
 
 .dot { display: inline-block; width: 6px; height: 6px; border-radius: 50% }
 .dot.mistaken { background: var(--yellow-chalk) }
@@ -52,4 +56,5 @@ h3 {
 @media (max-width: 600px) {
   .words { grid-template-columns: repeat(auto-fill, minmax(68px, 1fr)) }
   .word { height: 40px }
+  .sighting { bottom: 1px }
 }

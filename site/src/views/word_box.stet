@@ -1,10 +1,18 @@
 // The vocabulary, sorted by the secret into allowed and forbidden words.
 import ../rules/lesson { Lesson }
 import ../rules/rule { Rule }
+import ../rules/telescope { Sighting }
 import ../rules/words { Word }
 import ./chalk { Chalk, Mark, label }
 
-pub view WordBox(lesson: Lesson, studied: Rule?, hinted: Word?, on.choose: Word) {
+// `sightings` is empty unless the telescope is on.
+pub view WordBox(
+  lesson: Lesson,
+  studied: Rule?,
+  sightings: Map<Word, Sighting>,
+  hinted: Word?,
+  on.choose: Word,
+) {
   <section class="word-box" aria-label="Words to chalk">
     for is_allowed in [true, false] {
       words = Word.all.filter(word => lesson.secret.allows(word) == is_allowed)
@@ -16,6 +24,7 @@ pub view WordBox(lesson: Lesson, studied: Rule?, hinted: Word?, on.choose: Word)
               lesson={lesson}
               word={word}
               studied={studied}
+              sighting={sightings.get(word)}
               class.hinted={hinted == word}
               on.click={on.choose(word)}
             />
@@ -27,18 +36,22 @@ pub view WordBox(lesson: Lesson, studied: Rule?, hinted: Word?, on.choose: Word)
   </section>
 }
 
-view WordButton(lesson: Lesson, word: Word, studied: Rule?, ...button) {
+view WordButton(lesson: Lesson, word: Word, studied: Rule?, sighting: Sighting?, ...button) {
   live is_mistaken = lesson.is_wrong_about(word)
   live is_studied = studied is some(rule) and rule.allows(word) != lesson.secret.allows(word)
+  live about = "{sighting?.description() else ""} {description(@is_mistaken, @is_studied)}"
 
   <button
     class="plain word"
     class.mistaken={@is_mistaken}
     aria-pressed={lesson.words().has(word)}
-    aria-description={description(@is_mistaken, @is_studied)}
+    aria-description={@about.trim()}
     ...
   >
     <Chalk text={word.name}/>
+    if sighting is some(seen) and seen is not :useless {
+      <span class="sighting" aria-hidden="true">{seen.figure()}</span>
+    }
     if @is_mistaken { <span class="dot mistaken"></span> }
     if @is_studied { <span class="dot studied"></span> }
   </button>

@@ -1,0 +1,28 @@
+// The buttons for a hint and for the telescope, and the hint itself.
+import icons { Icon }
+import ../rules/plan { Hint }
+
+pub view Aids(
+  hint: Hint?,
+  can_hint: Bool,
+  fewest: Int,
+  is_telescope_on: Bool,
+  on.ask,
+  on.switch_telescope,
+) {
+  <div class="aids">
+    if can_hint {
+      <button class="small" on.click={on.ask()}><Icon name={icons.lightbulb}/>"Hint"</button>
+    }
+    <button class="small" aria-pressed={is_telescope_on} on.click={on.switch_telescope()}>
+      <Icon name={icons.telescope}/>"Telescope"
+    </button>
+    <p class="hint" role="status">
+      match hint {
+        some(:chalk(word)) => "Try chalking {word.name.upper_ascii()}."
+        some(:rub_out(word)) => "To do it with {fewest}, rub out {word.name.upper_ascii()}."
+        none => ""
+      }
+    </p>
+  </div>
+}
