@@ -25,17 +25,27 @@ pub live is_partly_lost = not @known.smudged.is_empty()
 
 pub fn slate_of(secret: Rule) -> Slate { @known.slate_of(secret) }
 
-pub fn play(secret: Rule, move: Move) -> Turn {
+pub fn play(secret: Rule, move: Move, is_telescope_on: Bool) -> Turn {
   shown = @known
   turn = @saved.change(it => {
     it.mend(shown)
-    before = it.slate_of(secret).court
-    it.play(secret, move)
+    before = it.slate_of(secret)
+    it.play(secret, move, is_telescope_on)
     Turn { move, shown: shown.slate_of(secret).court, before, after: it.slate_of(secret) }
   })
 
   catch_up()
   turn
+}
+
+pub fn help(secret: Rule) {
+  shown = @known
+  @saved.change(it => {
+    it.mend(shown)
+    it.help(secret)
+  })
+
+  catch_up()
 }
 
 pub fn first_untaught_lesson() -> Int {

@@ -25,7 +25,7 @@ pub fn lead_in(lesson: Lesson, turn: Turn?) -> Str {
   if lesson.examples.is_empty() { return "Until you chalk an example, I shall assume:" }
   seen = turn else return finding_his_place
   if not seen.was_seen() { return finding_his_place }
-  has_stayed = Lesson(lesson.secret, seen.before.words).guess == lesson.guess
+  has_stayed = Lesson(lesson.secret, seen.before.court.words).guess == lesson.guess
   match seen.move {
     :rub_out(_) if has_stayed => "No matter. I still think:"
     :rub_out(_) => "Then I must think again:"

@@ -7,9 +7,9 @@ const vowel_first = Rule.just(has(:vowel_first))
 fn lead_in_after_chalking(words: [Word]) -> Text {
   var slate = Slate(), turn: Turn? = none
   for word in words {
-    before = slate.court
-    slate.play(vowel_first, :chalk(word))
-    turn = Turn { move: :chalk(word), shown: before, before, after: slate }
+    before = slate
+    slate.play(vowel_first, :chalk(word), false)
+    turn = Turn { move: :chalk(word), shown: before.court, before, after: slate }
   }
 
   lead_in(Lesson(vowel_first, words), turn)

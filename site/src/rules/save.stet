@@ -42,11 +42,21 @@ pub fn Progress.mend(edit self, known: Progress) {
   }
 }
 
-pub fn Progress.play(edit self, secret: Rule, move: Move) {
+pub fn Progress.play(edit self, secret: Rule, move: Move, is_telescope_on: Bool) {
   // A move never changes another secret's slate.
   claim every code: Text {
     code == secret.code() or @slates.get(code) == (old @slates).get(code)
   }
 
-  @slates.get_or_insert(secret.code(), Slate()).play(secret, move)
+  @slates.get_or_insert(secret.code(), Slate()).play(secret, move, is_telescope_on)
+}
+
+pub fn Progress.help(edit self, secret: Rule) {
+  // Help marks this secret's squares, and changes nothing else that's kept.
+  claim @slate_of(secret).is_helped_version_of(old @slate_of(secret))
+  claim every code: Text {
+    code == secret.code() or @slates.get(code) == (old @slates).get(code)
+  }
+
+  @slates.get_or_insert(secret.code(), Slate()).help()
 }

@@ -7,12 +7,15 @@ import ./words { Word }
 
 // `best` is the fewest words that the player has taught the secret with.
 //
+// `is_helped` says that the squares have had a hint or the telescope since they were last emptied.
+//
 // `stamp` changes whenever the squares do, so a tab that has slept through some moves can tell.
 // It's only ever compared, so it may wrap.
 pub type Slate {
   pub readonly court: Court = Court(),
   pub readonly best: Size? = none,
   pub readonly stamp: u32 = 0,
+  pub readonly is_helped: Bool = false,
 }
 
 pub Slate is Json
@@ -20,11 +23,23 @@ pub Slate is Json
 pub fn Slate.new() -> Slate { Slate {} }
 
 // What a wash took, and the stamp that it left on the slate.
-pub data Washed { court: Court, stamp: u32 }
+pub data Washed { court: Court, is_helped: Bool, stamp: u32 }
 
 pub type Move = chalk(Word) | rub_out(Word) | wash | put_back(Washed)
 
-pub fn Slate.play(edit self, secret: Rule, move: Move) {
+// The player has asked for a hint, or turned the telescope on.
+pub fn Slate.help(edit self) {
+  claim @is_helped_version_of(old self)
+
+  @is_helped = true
+}
+
+pub spec fn Slate.is_helped_version_of(self, other: Slate) -> Bool {
+  self == Slate { ..other, is_helped: true }
+}
+
+// `is_telescope_on` is about the tab that makes the move.
+pub fn Slate.play(edit self, secret: Rule, move: Move, is_telescope_on: Bool) {
   // A move does what it says to the twelve squares, and nothing more.
   spec before = old @court.words
   claim match move {
@@ -53,6 +68,13 @@ pub fn Slate.play(edit self, secret: Rule, move: Move) {
   // The stamp changes just when the squares do.
   claim (@stamp == old @stamp) == (@court.words == before)
 
+  // A move under the telescope is helped. Otherwise help ends only as the last word goes, and comes
+  // back only with helped words that are put back.
+  claim @is_helped
+    == (is_telescope_on
+      or (old @is_helped and (before.is_empty() or not @court.words.is_empty()))
+      or (move is :put_back(washed) and washed.is_helped and @court.words != before))
+
   word_count = @court.words.size
   match move {
     :chalk(word) => @court.chalk(word)
@@ -61,7 +83,13 @@ pub fn Slate.play(edit self, secret: Rule, move: Move) {
     :put_back(washed) => if word_count == 0 and @stamp == washed.stamp { @court = washed.court }
   }
 
-  if @court.words.size != word_count { @stamp = @stamp +% 1 }
+  if @court.words.size != word_count {
+    @stamp = @stamp +% 1
+    if @court.words.is_empty() { @is_helped = false }
+    if move is :put_back(washed) and washed.is_helped { @is_helped = true }
+  }
+
+  if is_telescope_on { @is_helped = true }
   if move is (:chalk(_) | :rub_out(_)) and Lesson(secret, @court.words).is_learned() {
     @best = min(@court.words.size, @best else @court.words.size)
   }

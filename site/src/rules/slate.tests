@@ -4,7 +4,7 @@ const vowel_first = Rule.just(has(:vowel_first))
 
 fn best_after(moves: [Move]) -> Int? {
   var slate = Slate()
-  for move in moves { slate.play(vowel_first, move) }
+  for move in moves { slate.play(vowel_first, move, false) }
   slate.best
 }
 

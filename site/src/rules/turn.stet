@@ -6,33 +6,48 @@ import ./slate { Move, Slate, Washed }
 
 // `shown` is what the tab had in its squares, and `before` is what the save had. They differ if the
 // tab had missed another's move.
-pub data Turn { move: Move, shown: Court, before: Court, after: Slate }
+pub data Turn { move: Move, shown: Court, before: Slate, after: Slate }
 
-// False once any tab has moved again, even if the squares have come back to what they were.
-pub fn Turn.is_latest_on(self, slate: Slate) -> Bool { @after == slate }
+// False once any tab has moved again, even if the squares have come back to what they were. Help
+// isn't a move.
+pub fn Turn.is_latest_on(self, slate: Slate) -> Bool {
+  @after.stamp == slate.stamp and @after.court == slate.court
+}
 
 // Whether the move accounts for all that changed before the visitor's eyes.
-pub fn Turn.was_seen(self) -> Bool { @shown == @before }
+pub fn Turn.was_seen(self) -> Bool { @shown == @before.court }
 
 // What there is to put back, if the move washed some words away.
 pub fn Turn.washed(self) -> Washed? {
-  claim (result is not none) == (@move is :wash and not @before.words.is_empty())
+  claim (result is not none) == (@move is :wash and not @before.court.words.is_empty())
 
-  if @move is not :wash or @before.words.is_empty() { return none }
-  Washed { court: @before, stamp: @after.stamp }
+  if @move is not :wash or @before.court.words.is_empty() { return none }
+  Washed { court: @before.court, is_helped: @before.is_helped, stamp: @after.stamp }
 }
 
-spec fn washed_and_put_back(secret: Rule, start: Slate) -> Slate {
+// What may come between a wash and putting back, and which of the two are under the telescope.
+pub data Looks { is_on_for_wash: Bool, is_helped_between: Bool, is_on_for_put_back: Bool }
+
+spec fn washed_and_put_back(secret: Rule, start: Slate, looks: Looks) -> Slate {
   var slate = start
-  slate.play(secret, :wash)
-  wash = Turn { move: :wash, shown: start.court, before: start.court, after: slate }
-  if wash.washed() is some(washed) { slate.play(secret, :put_back(washed)) }
+  slate.play(secret, :wash, looks.is_on_for_wash)
+  wash = Turn { move: :wash, shown: start.court, before: start, after: slate }
+  if looks.is_helped_between { slate.help() }
+  if wash.is_latest_on(slate) and wash.washed() is some(washed) {
+    slate.play(secret, :put_back(washed), looks.is_on_for_put_back)
+  }
+
   slate
 }
 
-// Washing and putting back leaves the squares, his guess and the best score as they were.
-pub proof fn a_wash_is_undone(secret: Rule, start: Slate) {
-  spec end = washed_and_put_back(secret, start)
+// Washing and putting back leaves the squares, his guess and the best score as they were, whatever
+// help comes between. It's no way to wash off help, and doesn't add any.
+pub proof fn a_wash_is_undone(secret: Rule, start: Slate, looks: Looks) {
+  spec end = washed_and_put_back(secret, start, looks)
   claim end.court.words == start.court.words and end.best == start.best
   claim Lesson(secret, end.court.words).guess == Lesson(secret, start.court.words).guess
+  claim if start.is_helped { end.is_helped }
+  claim if not (looks.is_on_for_wash or looks.is_helped_between or looks.is_on_for_put_back) {
+    end.is_helped == start.is_helped
+  }
 }

@@ -1,4 +1,4 @@
-// The buttons for a hint and for the telescope, and the hint itself.
+// The buttons for a hint and for the telescope, the hint itself, and whether either was used.
 import icons { Icon }
 import ../rules/plan { Hint }
 
@@ -7,6 +7,7 @@ pub view Aids(
   can_hint: Bool,
   fewest: Int,
   is_telescope_on: Bool,
+  is_helped: Bool,
   on.ask,
   on.switch_telescope,
 ) {
@@ -17,6 +18,13 @@ pub view Aids(
     <button class="small" aria-pressed={is_telescope_on} on.click={on.switch_telescope()}>
       <Icon name={icons.telescope}/>"Telescope"
     </button>
+    <p class="helped" role="status">
+      if is_helped {
+        <span data-tip="These squares can't earn a rosette. Empty them with the telescope off to start afresh.">
+          "Helped"
+        </span>
+      }
+    </p>
     <p class="hint" role="status">
       match hint {
         some(:chalk(word)) => "Try chalking {word.name.upper_ascii()}."

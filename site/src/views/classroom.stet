@@ -33,9 +33,10 @@ pub view Classroom(topic: Topic, number: Int? = none, children: view()) {
   var picked: Rule? = none
   live studied = listed_from(@left).first_where(rule => @picked == rule)
 
-  // A hint is for the squares as they were when it was asked for.
+  // A hint is for the squares as they were when it was asked for. If they come back unhelped, it
+  // has to be asked for again.
   var asked_about: List<Word>? = none
-  live hint = if @asked_about == @court.words {
+  live hint = if @slate.is_helped and @asked_about == @court.words {
     plan.hint(@misunderstandings, @court.words, topic.fewest)
   } else {
     none
@@ -59,7 +60,19 @@ pub view Classroom(topic: Topic, number: Int? = none, children: view()) {
     }
   }
 
-  fn play(move: Move) { @last_turn = progress.play(topic.secret, move) }
+  fn play(move: Move) {
+    @last_turn = progress.play(topic.secret, move, @is_telescope_on)
+  }
+
+  fn ask_for_hint() {
+    progress.help(topic.secret)
+    @asked_about = @court.words
+  }
+
+  fn switch_telescope() {
+    @is_telescope_on = not @is_telescope_on
+    if @is_telescope_on { progress.help(topic.secret) }
+  }
 
   fn choose(word: Word) {
     if @court.words.has(word) {
@@ -107,8 +120,9 @@ pub view Classroom(topic: Topic, number: Int? = none, children: view()) {
           can_hint={not @is_perfect}
           fewest={topic.fewest}
           is_telescope_on={@is_telescope_on}
-          on.ask={@asked_about = @court.words}
-          on.switch_telescope={@is_telescope_on = not @is_telescope_on}
+          is_helped={@slate.is_helped}
+          on.ask={ask_for_hint()}
+          on.switch_telescope={switch_telescope()}
         />
       </aside>
     </div>
