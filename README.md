@@ -25,6 +25,13 @@ build.
     stet prove           # proves the claims
     stet release         # writes the site to site/dist
 
+## A question for the owner
+
+Should a shortest lesson earn the rosette if the player goes straight on to chalk another word? The
+telescope's ticket says both. Its case 4 earns one with BANANA and ACORN, and no move may take one
+away. Its case 2 chalks BANANA, ACORN and APPLE, and ends with none. The page keeps the rule, so in
+that order ACORN earns it. With BANANA chalked last, case 2 goes just as it's written.
+
 ## The rules that it keeps
 
 A *rule* allows everything, or nothing, or asks for one or two of 26 features or their opposites,

@@ -4,6 +4,7 @@ import ./rules/rule { Rule }
 import ./rules/save { Progress, read_save }
 import ./rules/slate { Move, Slate }
 import ./rules/syllabus { syllabus }
+import ./rules/topic { Topic }
 import ./rules/turn { Turn }
 
 live saved =
@@ -25,12 +26,12 @@ pub live is_partly_lost = not @known.smudged.is_empty()
 
 pub fn slate_of(secret: Rule) -> Slate { @known.slate_of(secret) }
 
-pub fn play(secret: Rule, move: Move, is_telescope_on: Bool) -> Turn {
-  shown = @known
+pub fn play(topic: Topic, move: Move, is_telescope_on: Bool) -> Turn {
+  (shown, secret) = (@known, topic.secret)
   turn = @saved.change(it => {
     it.mend(shown)
     before = it.slate_of(secret)
-    it.play(secret, move, is_telescope_on)
+    it.play(topic, move, is_telescope_on)
     Turn { move, shown: shown.slate_of(secret).court, before, after: it.slate_of(secret) }
   })
 

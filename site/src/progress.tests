@@ -167,6 +167,8 @@ fn damages(code: Str) -> List<Text> {
     `{"court":{"words":["ant"]},"best":1e999}`,
     `{"court":{"words":["ant"]},"best":3,"best":4}`,
     `{"court":{"words":["ant"]},"stamp":"now"}`,
+    `{"court":{"words":["ant"]},"is_helped":"no"}`,
+    `{"court":{"words":["ant"]},"has_rosette":1}`,
     `{"court":7}`,
     "null",
     "[".repeat(300) + "]".repeat(300),

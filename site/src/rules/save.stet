@@ -2,6 +2,7 @@
 import json { Json }
 import ./rule { Rule }
 import ./slate { Move, Slate }
+import ./topic { Topic }
 
 // The slates are kept by each secret's code, so they don't depend on the lessons' order. `smudged`
 // has the codes of those that couldn't be read, which the next save leaves out.
@@ -42,13 +43,13 @@ pub fn Progress.mend(edit self, known: Progress) {
   }
 }
 
-pub fn Progress.play(edit self, secret: Rule, move: Move, is_telescope_on: Bool) {
+pub fn Progress.play(edit self, topic: Topic, move: Move, is_telescope_on: Bool) {
   // A move never changes another secret's slate.
   claim every code: Text {
-    code == secret.code() or @slates.get(code) == (old @slates).get(code)
+    code == topic.secret.code() or @slates.get(code) == (old @slates).get(code)
   }
 
-  @slates.get_or_insert(secret.code(), Slate()).play(secret, move, is_telescope_on)
+  @slates.get_or_insert(topic.secret.code(), Slate()).play(topic, move, is_telescope_on)
 }
 
 pub fn Progress.help(edit self, secret: Rule) {

@@ -2,7 +2,7 @@
 import json { Json }
 import ./court { Court }
 import ./lesson { Lesson }
-import ./rule { Rule }
+import ./topic { Topic }
 import ./words { Word }
 
 // `best` is the fewest words that the player has taught the secret with.
@@ -16,7 +16,10 @@ pub type Slate {
   pub readonly best: Size? = none,
   pub readonly stamp: u32 = 0,
   pub readonly is_helped: Bool = false,
+  pub readonly has_rosette: Bool = false,
 }
+  // A rosette is for good.
+  claim every method { @has_rosette or not old @has_rosette }
 
 pub Slate is Json
 
@@ -39,7 +42,7 @@ pub spec fn Slate.is_helped_version_of(self, other: Slate) -> Bool {
 }
 
 // `is_telescope_on` is about the tab that makes the move.
-pub fn Slate.play(edit self, secret: Rule, move: Move, is_telescope_on: Bool) {
+pub fn Slate.play(edit self, topic: Topic, move: Move, is_telescope_on: Bool) {
   // A move does what it says to the twelve squares, and nothing more.
   spec before = old @court.words
   claim match move {
@@ -59,7 +62,7 @@ pub fn Slate.play(edit self, secret: Rule, move: Move, is_telescope_on: Bool) {
 
   // Only a lesson that succeeds is scored, and the best score is never lost. Washing and putting
   // back don't touch it.
-  claim if move is not (:wash | :put_back(_)) and Lesson(secret, @court.words).is_learned() {
+  claim if move is not (:wash | :put_back(_)) and Lesson(topic.secret, @court.words).is_learned() {
     @best == some(min(@court.words.size, (old @best) else @court.words.size))
   } else {
     @best == old @best
@@ -75,7 +78,21 @@ pub fn Slate.play(edit self, secret: Rule, move: Move, is_telescope_on: Bool) {
       or (old @is_helped and (before.is_empty() or not @court.words.is_empty()))
       or (move is :put_back(washed) and washed.is_helped and @court.words != before))
 
+  // The rosette is earned by a word that's really chalked or rubbed out, with no help, so that the
+  // squares hold a shortest lesson.
+  claim @has_rosette
+    == (old @has_rosette
+      or (move is (:chalk(_) | :rub_out(_))
+        and @court.words != before
+        and not (old @is_helped or is_telescope_on)
+        and Lesson(topic.secret, @court.words).is_learned()
+        and @court.words.size == topic.fewest))
+
+  // Helped squares never earn it.
+  claim if old @is_helped or @is_helped { @has_rosette == old @has_rosette }
+
   word_count = @court.words.size
+  is_unaided = not @is_helped and not is_telescope_on
   match move {
     :chalk(word) => @court.chalk(word)
     :rub_out(word) => @court.rub_out(word)
@@ -90,7 +107,9 @@ pub fn Slate.play(edit self, secret: Rule, move: Move, is_telescope_on: Bool) {
   }
 
   if is_telescope_on { @is_helped = true }
-  if move is (:chalk(_) | :rub_out(_)) and Lesson(secret, @court.words).is_learned() {
+  if move is (:chalk(_) | :rub_out(_)) and Lesson(topic.secret, @court.words).is_learned() {
     @best = min(@court.words.size, @best else @court.words.size)
+    has_moved = @court.words.size != word_count
+    if is_unaided and has_moved and @court.words.size == topic.fewest { @has_rosette = true }
   }
 }

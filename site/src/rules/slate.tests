@@ -1,6 +1,6 @@
 import ./rule { has }
 
-const vowel_first = Rule.just(has(:vowel_first))
+const vowel_first = Topic("First steps", :just(has(:vowel_first)))
 
 fn best_after(moves: [Move]) -> Int? {
   var slate = Slate()

@@ -1,8 +1,8 @@
 // A move as it's remembered by the tab that made it. Other tabs know only the slate.
 import ./court { Court }
 import ./lesson { Lesson }
-import ./rule { Rule }
 import ./slate { Move, Slate, Washed }
+import ./topic { Topic }
 
 // `shown` is what the tab had in its squares, and `before` is what the save had. They differ if the
 // tab had missed another's move.
@@ -28,24 +28,25 @@ pub fn Turn.washed(self) -> Washed? {
 // What may come between a wash and putting back, and which of the two are under the telescope.
 pub data Looks { is_on_for_wash: Bool, is_helped_between: Bool, is_on_for_put_back: Bool }
 
-spec fn washed_and_put_back(secret: Rule, start: Slate, looks: Looks) -> Slate {
+spec fn washed_and_put_back(topic: Topic, start: Slate, looks: Looks) -> Slate {
   var slate = start
-  slate.play(secret, :wash, looks.is_on_for_wash)
+  slate.play(topic, :wash, looks.is_on_for_wash)
   wash = Turn { move: :wash, shown: start.court, before: start, after: slate }
   if looks.is_helped_between { slate.help() }
   if wash.is_latest_on(slate) and wash.washed() is some(washed) {
-    slate.play(secret, :put_back(washed), looks.is_on_for_put_back)
+    slate.play(topic, :put_back(washed), looks.is_on_for_put_back)
   }
 
   slate
 }
 
 // Washing and putting back leaves the squares, his guess and the best score as they were, whatever
-// help comes between. It's no way to wash off help, and doesn't add any.
-pub proof fn a_wash_is_undone(secret: Rule, start: Slate, looks: Looks) {
-  spec end = washed_and_put_back(secret, start, looks)
+// help comes between. It earns no rosette, washes off no help, and adds none.
+pub proof fn a_wash_is_undone(topic: Topic, start: Slate, looks: Looks) {
+  spec end = washed_and_put_back(topic, start, looks)
   claim end.court.words == start.court.words and end.best == start.best
-  claim Lesson(secret, end.court.words).guess == Lesson(secret, start.court.words).guess
+  claim Lesson(topic.secret, end.court.words).guess == Lesson(topic.secret, start.court.words).guess
+  claim end.has_rosette == start.has_rosette
   claim if start.is_helped { end.is_helped }
   claim if not (looks.is_on_for_wash or looks.is_helped_between or looks.is_on_for_put_back) {
     end.is_helped == start.is_helped

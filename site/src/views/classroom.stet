@@ -60,9 +60,7 @@ pub view Classroom(topic: Topic, number: Int? = none, children: view()) {
     }
   }
 
-  fn play(move: Move) {
-    @last_turn = progress.play(topic.secret, move, @is_telescope_on)
-  }
+  fn play(move: Move) { @last_turn = progress.play(topic, move, @is_telescope_on) }
 
   fn ask_for_hint() {
     progress.help(topic.secret)
@@ -106,7 +104,7 @@ pub view Classroom(topic: Topic, number: Int? = none, children: view()) {
       />
       <aside class.learned={@lesson.is_learned()}>
         if @lesson.is_learned() {
-          <Report topic={topic} lesson={@lesson}>children()</Report>
+          <Report topic={topic} lesson={@lesson} slate={@slate}>children()</Report>
         } else {
           <Notebook
             left={@left}

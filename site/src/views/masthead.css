@@ -14,6 +14,7 @@ nav { display: flex; gap: 3px; margin-left: auto }
 .tools button { color: var(--chalk) }
 
 nav a {
+  position: relative;
   display: grid;
   place-content: center;
   justify-items: center;
@@ -30,6 +31,7 @@ nav a {
   --hats-width: 27px;
 }
 
+nav :global(.rosette) { position: absolute; top: -6px; right: -4px; --rosette-width: 12px }
 nav a:hover { border-color: var(--chalk) }
 nav a[aria-current] { border-color: var(--yellow-chalk); color: var(--yellow-chalk); font-weight: 700 }
 

@@ -5,7 +5,7 @@ import ../rules/syllabus { syllabus }
 import ../sound
 import ./chalk { Chalk }
 import ./help { Help }
-import ./report { Hats }
+import ./report { Hats, Rosette }
 
 pub view Masthead(current: Int?, on.make_up) {
   var is_helping = false
@@ -14,16 +14,21 @@ pub view Masthead(current: Int?, on.make_up) {
     <h1><Chalk text="teaching the visitor hopscotch"/></h1>
     <nav aria-label="Lessons">
       for at, topic in syllabus key at {
-        hats = progress.slate_of(topic.secret).best.map(best => topic.hats_for(best))
+        slate = progress.slate_of(topic.secret)
+        hats = slate.best.map(best => topic.hats_for(best))
+        and_rosette = if slate.has_rosette { " and a rosette" } else { "" }
         <a
           href="?lesson={at + 1}"
           aria-label="Lesson {at + 1}: {topic.title}"
           aria-current={if current == at + 1 { "page" }}
-          aria-description={hats.map(count => "Taught, with {count.with_noun("hat", "hats")}")}
+          aria-description={hats.map(
+            count => "Taught, with {count.with_noun("hat", "hats")}{and_rosette}"
+          )}
           data-tip={topic.title}
         >
           "{at + 1}"
           if hats is some(count) { <Hats count={count}/> }
+          if slate.has_rosette { <Rosette/> }
         </a>
       }
     </nav>

@@ -1,16 +1,24 @@
 // The report on a lesson that has succeeded.
 import ../rules/lesson { Lesson }
+import ../rules/slate { Slate }
 import ../rules/topic { Topic, most_hats }
 import ../rules/words { Word }
 import ./chalk { Chalk }
 
 // `children` is the way on to another lesson.
-pub view Report(topic: Topic, lesson: Lesson, children: view()) {
+pub view Report(topic: Topic, lesson: Lesson, slate: Slate, children: view()) {
   live used = lesson.examples.size
 
   <section class="report" aria-label="Report">
     <h2><Chalk text="lesson learned"/></h2>
     <Hats count={topic.hats_for(@used)}/>
+    if slate.has_rosette {
+      <p class="praise">
+        <Rosette/>
+        <b>"All by yourself!"</b>
+        if slate.is_helped or @used != topic.fewest { " " <small>"(won earlier)"</small> }
+      </p>
+    }
     <p class="score">
       <strong>"Taught with {@used.with_noun("word", "words")}. "</strong>
       if @used == topic.fewest {
@@ -46,5 +54,13 @@ pub view Hats(count: Int) {
         />
       </g>
     }
+  </svg>
+}
+
+pub view Rosette() {
+  <svg class="rosette" viewBox="-12 -12 24 32" role="img" aria-label="Rosette">
+    <path class="ribbons" d="M-7 4L-10 18L-5 16L-2 20L0 8L2 20L5 16L10 18L7 4Z"/>
+    <circle class="pleats" r="8.5" pathLength="12"/>
+    <circle class="boss" r="4.5"/>
   </svg>
 }
