@@ -51,6 +51,24 @@ pub fn PlainVisitor.misunderstandings_left(self, chalked: [Word]) -> Int {
   Set.of(@ideas.map(idea => idea.mistakes).filter(it => it != 0 and (it & shown) == 0)).size
 }
 
+// The four that the fewest words rule out, each with that number of words.
+pub fn PlainVisitor.hardest(self, chalked: [Word]) -> List<(Text, Int)> {
+  shown = bits(chalked)
+  var found = List<(Text, Int)>(), seen = Set<u64>()
+  for word_count in 1..=Word.all.size {
+    for idea in @ideas {
+      if found.size == 4 { return found }
+      is_due = (idea.mistakes & shown) == 0 and idea.mistakes.count_ones() == word_count
+      if is_due and not seen.has(idea.mistakes) {
+        seen.add(idea.mistakes)
+        found.push((idea.phrase, word_count))
+      }
+    }
+  }
+
+  found
+}
+
 // What the telescope should show on a word, which is found by picking it and counting again.
 pub fn PlainVisitor.figure(self, chalked: [Word], word: Word) -> Text {
   now = @misunderstandings_left(chalked)

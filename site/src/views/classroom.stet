@@ -2,6 +2,7 @@
 import widgets/toasts
 import ../progress
 import ../rules/lesson { Lesson }
+import ../rules/lists { Listing }
 import ../rules/misunderstandings { misunderstandings_of, ruled_out_by_each }
 import ../rules/plan
 import ../rules/rule { Rule }
@@ -11,7 +12,7 @@ import ../rules/topic { Topic }
 import ../rules/turn { Turn }
 import ../rules/words { Word }
 import ./aids { Aids }
-import ./notebook { Notebook, listed_from }
+import ./notebook { Notebook }
 import ./report { Report }
 import ./scene { Scene }
 import ./squares { Squares }
@@ -28,10 +29,13 @@ pub view Classroom(topic: Topic, number: Int? = none, children: view()) {
   var last_turn: Turn? = none
   live turn = if @last_turn is some(last) and last.is_latest_on(@slate) { last } else { none }
 
+  var listing = Listing.next
+  live listed = @listing.from(@left)
+
   // A pick counts only while the notebook lists it, since nothing else explains or clears its
   // marks.
   var picked: Rule? = none
-  live studied = listed_from(@left).first_where(rule => @picked == rule)
+  live studied = @listed.map(it => it.rule).first_where(rule => @picked == rule)
 
   // A hint is for the squares as they were when it was asked for. If they come back unhelped, it
   // has to be asked for again.
@@ -57,6 +61,7 @@ pub view Classroom(topic: Topic, number: Int? = none, children: view()) {
       await Window.wait_for(["pagehide"])
       @last_turn = none
       @is_telescope_on = false
+      @listing = :next
     }
   }
 
@@ -107,8 +112,10 @@ pub view Classroom(topic: Topic, number: Int? = none, children: view()) {
           <Report topic={topic} lesson={@lesson} slate={@slate}>children()</Report>
         } else {
           <Notebook
-            left={@left}
+            left_count={@left.size}
             total={@misunderstandings.size}
+            listing={edit @listing}
+            listed={@listed}
             studied={@studied}
             on.study={@picked = if @picked == value { none } else { value }}
           />

@@ -1,9 +1,14 @@
 h2 { margin: 0; font-size: 14px; font-weight: 400; line-height: 1.2 }
 h2 strong { display: block; color: var(--yellow-chalk); font-size: 34px; line-height: 1.05 }
-h3 { margin: 12px 0 4px; font-size: 14px; line-height: 1.3 }
+h3 { margin: 8px 0 4px; font-size: 14px; line-height: 1.3 }
+.lead { margin: 6px 0 0; color: var(--faint-chalk); font: italic 14px / 1.15 var(--font-visitor) }
 .note { margin: 4px 0 0; color: var(--faint-chalk); font-size: 13px; line-height: 1.3 }
 ul { display: grid; margin: 0; padding: 0; list-style: none }
 li { margin: 0 }
+
+.notebook :global([role="tablist"]) { gap: 0; margin: 4px 0 0 }
+.notebook :global([role="tab"]) { flex: 1; min-width: 0; height: auto; min-height: 34px; padding: 2px; font-size: 13px; line-height: 1.15; white-space: normal }
+.notebook :global([role="tabpanel"]) { margin: 0; padding: 0 }
 
 button {
   display: flex;
@@ -28,6 +33,7 @@ button::before {
   rotate: 45deg;
 }
 
+small { flex: none; margin-left: auto; color: var(--faint-chalk); font: 12px var(--font-sans) }
 button:hover { background: rgb(255 255 255 / .07) }
 button[aria-pressed="true"] { color: var(--blue-chalk); background: rgb(143 211 255 / .12) }
 button[aria-pressed="true"]::before { background: var(--blue-chalk) }

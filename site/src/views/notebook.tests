@@ -76,3 +76,41 @@ test "the marks go when the misunderstanding becomes his guess" {
   expect tab.texts(css(".guess strong")) == ["if it would fit under my hat"]
   expect tab.count(css(".studied")) == 0
 }
+
+test "the other list has the four that the fewest words rule out" {
+  tab = open_tab(classic)
+  chalk(tab, "muffin sofa")
+  tab.click("Hardest to rule out")
+  expect tab.texts(css(".notebook li")) == [
+    "if it has an N and it has a double letter 7 words",
+    "if it has a double letter 11 words",
+    "if it would fit under my hat and it has a double letter 11 words",
+    "if it has a double letter and it has no mother 11 words",
+  ]
+  expect tab.has_text(css(".more"), "…and 139 more.") and not tab.is_visible("Helped")
+}
+
+test "his guess is among the hardest, even when it's the last one" {
+  tab = open_tab("/?lesson=1")
+  chalk(tab, "acorn sofa")
+  expect tab.count(css(".notebook li")) == 0
+  tab.click("Hardest to rule out")
+  expect tab.texts(css(".notebook .phrase")) == tab.texts(css(".guess strong"))
+  tab.click(css(".notebook li button"))
+  expect tab.texts(css(".word:has(.studied)")) == tab.texts(css(".word.mistaken"))
+}
+
+test "a lesson opens on what's next up his sleeve" {
+  tab = open_tab(classic)
+  for open in 0..3 {
+    tab.click("Hardest to rule out")
+    expect tab.texts(css("[aria-selected=true]")) == ["Hardest to rule out"]
+    match open {
+      0 => tab.reload()
+      1 => tab.click("Lesson 2: Seeing double")
+      else => tab.fire_event(css("body"), "pagehide")
+    }
+
+    expect tab.texts(css("[aria-selected=true]")) == ["Next up his sleeve"]
+  }
+}
