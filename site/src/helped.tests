@@ -90,19 +90,21 @@ test "help is shown even when nothing can be saved" {
   expect tab.is_visible("Helped")
 }
 
+const first_listed = css(".notebook li:first-child button")
+
 // The squares, all that he says, the best score and the offer.
 fn game_in(tab: BrowserTab) -> List<Text> {
   squares(tab) + spoken(tab) + tab.texts(css(".apology, .best, .court > button"))
 }
 
-test "help in either tab leaves the game as it was" {
+test "help, lists and picks in either tab leave the game as it was" {
   (tab, other) = (open_tab(classic), open_tab(classic))
   chalk(tab, "sofa attic bell igloo ant ant")
-  tab.click(each("wig", "sofa", "Wash it all away"))
+  tab.click(each("egg", "sofa", "Wash it all away"))
   wait(8s)
   before = game_in(tab)
   helper = if each(true, false) { tab } else { other }
-  for control in ["Hint", "Telescope", "Telescope"] {
+  for control in ["Hint", "Telescope", "Hardest to rule out", first_listed, "Telescope"] {
     helper.click(control)
     wait(100ms)
     expect game_in(tab) == before and tab.is_visible("Helped")

@@ -2,7 +2,7 @@
 // it.
 import random
 import test_tabs { BrowserTab, css, open_tab, wait }
-import ./helpers { chalk, guess, squares }
+import ./helpers { chalk, figures, guess, squares }
 import ./rules/english { words_allowed }
 import ./rules/plain_game { PlainVisitor }
 import ./rules/words { Word }
@@ -105,12 +105,19 @@ test "through a game of random moves, the page tells the truth" {
   expect_true_lane(tab, plain.guess(chalked))
 }
 
-// The blue marks are the mistakes of the one that's pressed in the list, and there are no others.
+// The blue marks are the mistakes that all those pressed in the list share, and there are no
+// others.
 fn expect_true_marks(tab: BrowserTab) {
   allowed = words_allowed(secret_shown(tab))
-  pressed = tab.texts(css(".notebook [aria-pressed=true]")).map(phrase => words_allowed(phrase))
-  marked = Word.all.filter(word => pressed.any(rule => rule.has(word) != allowed.has(word)))
-  expect pressed.size <= 1 and tab.texts(css(".word:has(.studied)")).sorted() == names(marked)
+  pressed =
+    tab.texts(css(".notebook [aria-pressed=true] .phrase")).map(phrase => words_allowed(phrase))
+  marked = Word.all.filter(word => {
+    not pressed.is_empty() and pressed.all(rule => rule.has(word) != allowed.has(word))
+  })
+
+  expect tab.texts(css(".word:has(.studied)")).sorted() == names(marked)
+  expect tab.is_visible("No one word rules out all of these.")
+    == (marked.is_empty() and not pressed.is_empty())
 }
 
 test "through a game of looking ahead, the list explains every blue mark" {
@@ -119,8 +126,12 @@ test "through a game of looking ahead, the list explains every blue mark" {
   var dice = random.new(number), chalked = List<Word>()
   tab = open_tab("/?lesson={number}")
   for _ in 0..12 {
+    if tab.is_visible(css(".notebook")) and dice.below(4) == 0 {
+      tab.click(css("[aria-selected=false]"))
+    }
+
     listed = tab.texts(css(".notebook li"))
-    if not listed.is_empty() and dice.below(3) > 0 { tab.click(listed[dice.below(listed.size)]) }
+    for _ in 0..min(listed.size, dice.below(3)) { tab.click(listed[dice.below(listed.size)]) }
     expect_true_marks(tab)
 
     // Chalking moves the list on, and rubbing out moves it back.
@@ -128,6 +139,22 @@ test "through a game of looking ahead, the list explains every blue mark" {
     word = if is_going_back { chalked[0] } else { Word.all[dice.below(Word.all.size)] }
     pick(tab, edit chalked, word)
     expect_true_marks(tab)
+    expect not tab.is_visible("Helped")
+  }
+}
+
+test "through a game under the telescope, every word has its true figure" {
+  set_time_limit(120s)
+  number = each(2, 7, 12)
+  var dice = random.new(number), chalked = List<Word>()
+  tab = open_tab("/?lesson={number}")
+  plain = PlainVisitor(secret_shown(tab))
+  tab.click("Telescope")
+  for _ in 0..20 {
+    is_going_back = not chalked.is_empty() and dice.below(5) == 0
+    pick(tab, edit chalked, if is_going_back { chalked[0] } else { Word.all[dice.below(60)] })
+    expect figures(tab, names(Word.all).join(" ")) == Word.all.map(it => plain.figure(chalked, it))
+    expect tab.texts(css(".tally")) == chalked.map(it => plain.figure(chalked, it))
   }
 }
 

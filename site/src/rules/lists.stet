@@ -1,5 +1,6 @@
-// The notebook's two lists of misunderstandings.
+// The notebook's two lists of misunderstandings, and the words that are marked for those picked.
 import ./misunderstandings { Misunderstanding }
+import ./words { Word, every_word }
 
 pub const most_listed = 4
 
@@ -29,4 +30,14 @@ fn hardest_of(left: [Misunderstanding]) -> List<Misunderstanding> {
   var hardest = left.sorted_by(it => it.mistakes.size())
   hardest.truncate(most_listed)
   hardest
+}
+
+// The words that would each rule out all of those that are picked. With no picks, none is marked.
+pub fn marked_for(picked: [Misunderstanding]) -> List<Word> {
+  claim every word: Word {
+    result.has(word) == (not picked.is_empty() and every it in picked { not it.survives([word]) })
+  }
+
+  if picked.is_empty() { return [] }
+  every_word().filter(word => picked.all(it => it.mistakes.has(word)))
 }

@@ -2,7 +2,7 @@
 import widgets/toasts
 import ../progress
 import ../rules/lesson { Lesson }
-import ../rules/lists { Listing }
+import ../rules/lists { Listing, marked_for }
 import ../rules/misunderstandings { misunderstandings_of, ruled_out_by_each }
 import ../rules/plan
 import ../rules/rule { Rule }
@@ -34,8 +34,8 @@ pub view Classroom(topic: Topic, number: Int? = none, children: view()) {
 
   // A pick counts only while the notebook lists it, since nothing else explains or clears its
   // marks.
-  var picked: Rule? = none
-  live studied = @listed.map(it => it.rule).first_where(rule => @picked == rule)
+  var picked = Set<Rule>()
+  live marked = marked_for(@listed.filter(it => @picked.has(it.rule)))
 
   // A hint is for the squares as they were when it was asked for. If they come back unhelped, it
   // has to be asked for again.
@@ -102,7 +102,7 @@ pub view Classroom(topic: Topic, number: Int? = none, children: view()) {
       />
       <WordBox
         lesson={@lesson}
-        studied={@studied}
+        marked={@marked}
         sightings={@sightings}
         hinted={@hint?.word()}
         on.choose={choose(value)}
@@ -116,8 +116,8 @@ pub view Classroom(topic: Topic, number: Int? = none, children: view()) {
             total={@misunderstandings.size}
             listing={edit @listing}
             listed={@listed}
-            studied={@studied}
-            on.study={@picked = if @picked == value { none } else { value }}
+            picked={edit @picked}
+            has_marks={not @marked.is_empty()}
           />
         }
         <Aids

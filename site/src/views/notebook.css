@@ -3,6 +3,7 @@ h2 strong { display: block; color: var(--yellow-chalk); font-size: 34px; line-he
 h3 { margin: 8px 0 4px; font-size: 14px; line-height: 1.3 }
 .lead { margin: 6px 0 0; color: var(--faint-chalk); font: italic 14px / 1.15 var(--font-visitor) }
 .note { margin: 4px 0 0; color: var(--faint-chalk); font-size: 13px; line-height: 1.3 }
+.note strong { color: var(--blue-chalk); font-weight: 400 }
 ul { display: grid; margin: 0; padding: 0; list-style: none }
 li { margin: 0 }
 

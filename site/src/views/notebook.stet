@@ -9,11 +9,16 @@ pub view Notebook(
   total: Int,
   edit listing: Listing,
   listed: [Misunderstanding],
-  studied: Rule?,
-  on.study: Rule,
+  edit picked: Set<Rule>,
+  has_marks: Bool,
 ) {
   // His guess isn't up his sleeve, but it may be among the hardest.
   live unlisted = left_count - listed.size - if @listing == :next { 1 } else { 0 }
+  live is_hopeless = not has_marks and listed.any(it => @picked.has(it.rule))
+
+  fn toggle(rule: Rule) {
+    if not @picked.swap_remove(rule) { @picked.add(rule) }
+  }
 
   <section class="notebook" aria-label="Misunderstandings">
     <h2>
@@ -38,7 +43,7 @@ pub view Notebook(
         <ul>
           for it in listed key it.rule {
             <li>
-              <button class="plain" aria-pressed={studied == it.rule} on.click={on.study(it.rule)}>
+              <button class="plain" aria-pressed={@picked.has(it.rule)} on.click={toggle(it.rule)}>
                 <span class="phrase">{it.rule.phrase()}</span>
                 if @listing == :hardest {
                   " " <small>{it.mistakes.size().with_noun("word", "words")}</small>
@@ -49,7 +54,10 @@ pub view Notebook(
         </ul>
         <p class="note more">
           if @unlisted > 0 { "…and {@unlisted.with_commas()} more. " }
-          "Pick one to mark the words that rule it out."
+          if not @is_hopeless { "Pick some to mark the words that rule them all out." }
+          <strong role="status">
+            if @is_hopeless { "No one word rules out all of these." }
+          </strong>
         </p>
       }
     </tabs.Panel>

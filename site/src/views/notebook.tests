@@ -24,7 +24,7 @@ test "the list runs out as the last misunderstandings go" {
   tab = open_tab("/?lesson=1")
   chalk(tab, "acorn")
   expect tab.texts(css(".notebook li")) == ["if it would fit under my hat"]
-  expect tab.texts(css(".more")) == ["Pick one to mark the words that rule it out."]
+  expect tab.texts(css(".more")) == ["Pick some to mark the words that rule them all out."]
   chalk(tab, "sofa")
   expect tab.texts(css(".notebook h2")) == ["1 of 8 misunderstandings left"]
   expect tab.is_visible("His guess is the last one. Any word with a yellow dot will do it.")
@@ -113,4 +113,38 @@ test "a lesson opens on what's next up his sleeve" {
 
     expect tab.texts(css("[aria-selected=true]")) == ["Next up his sleeve"]
   }
+}
+
+fn marked(tab: BrowserTab) -> Text { tab.texts(css(".word:has(.studied)")).join(" ") }
+
+const no_one_word = "No one word rules out all of these."
+
+test "with several picks, the marks are on the words that rule out all that are still listed" {
+  tab = open_tab(classic)
+  chalk(tab, "muffin sofa")
+  tab.click("Hardest to rule out")
+  hardest = tab.texts(css(".notebook li"))
+  for at in [0, 2, 3] { tab.click(hardest[at]) }
+  expect marked(tab) == "eel otter parrot" and not tab.is_visible(no_one_word)
+  tab.click(hardest[1])
+  expect marked(tab) == "" and tab.is_visible(no_one_word)
+  chalk(tab, "otter")
+  expect tab.texts(css(".notebook li")).filter(it => hardest.has(it)) == [hardest[1]]
+  expect marked(tab) == "apple bee cheese giraffe goose igloo kazoo kettle llama pizza puddle"
+  expect not tab.is_visible(no_one_word) and not tab.is_visible("Helped")
+}
+
+test "a pick in one list doesn't count while the other is chosen" {
+  tab = open_tab(classic)
+  chalk(tab, "muffin sofa")
+  tab.click("if it has a U")
+  tab.click("if it has an I")
+  both = marked(tab)
+  expect both == "balloon bell eel egg noon otter parrot spoon toot iguana turnip"
+  tab.click("Hardest to rule out")
+  expect marked(tab) == "" and not tab.is_visible(no_one_word)
+  tab.click("if it has a double letter 11 words")
+  expect tab.count(css(".studied")) == 11
+  tab.click("Next up his sleeve")
+  expect marked(tab) == both
 }

@@ -1,6 +1,5 @@
 // The vocabulary, sorted by the secret into allowed and forbidden words.
 import ../rules/lesson { Lesson }
-import ../rules/rule { Rule }
 import ../rules/telescope { Sighting }
 import ../rules/words { Word }
 import ./chalk { Chalk, Mark, label }
@@ -8,7 +7,7 @@ import ./chalk { Chalk, Mark, label }
 // `sightings` is empty unless the telescope is on.
 pub view WordBox(
   lesson: Lesson,
-  studied: Rule?,
+  marked: [Word],
   sightings: Map<Word, Sighting>,
   hinted: Word?,
   on.choose: Word,
@@ -23,7 +22,7 @@ pub view WordBox(
             <WordButton
               lesson={lesson}
               word={word}
-              studied={studied}
+              is_studied={marked.has(word)}
               sighting={sightings.get(word)}
               class.hinted={hinted == word}
               on.click={on.choose(word)}
@@ -36,10 +35,9 @@ pub view WordBox(
   </section>
 }
 
-view WordButton(lesson: Lesson, word: Word, studied: Rule?, sighting: Sighting?, ...button) {
+view WordButton(lesson: Lesson, word: Word, is_studied: Bool, sighting: Sighting?, ...button) {
   live is_mistaken = lesson.is_wrong_about(word)
-  live is_studied = studied is some(rule) and rule.allows(word) != lesson.secret.allows(word)
-  live about = "{sighting?.description() else ""} {description(@is_mistaken, @is_studied)}"
+  live about = "{sighting?.description() else ""} {description(@is_mistaken, is_studied)}"
 
   <button
     class="plain word"
@@ -53,14 +51,14 @@ view WordButton(lesson: Lesson, word: Word, studied: Rule?, sighting: Sighting?,
       <span class="sighting" aria-hidden="true">{seen.figure()}</span>
     }
     if @is_mistaken { <span class="dot mistaken"></span> }
-    if @is_studied { <span class="dot studied"></span> }
+    if is_studied { <span class="dot studied"></span> }
   </button>
 }
 
 // What the dots say, for someone who can't see them.
 table description(is_mistaken: Bool, is_studied: Bool) -> Str {
-  true  | true  => "He has this word wrong, and it rules out the misunderstanding you picked."
+  true  | true  => "He has this word wrong, and it rules out every misunderstanding you picked."
   true  | false => "He has this word wrong."
-  false | true  => "It rules out the misunderstanding you picked."
+  false | true  => "It rules out every misunderstanding you picked."
   false | false => ""
 }
