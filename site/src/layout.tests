@@ -121,6 +121,25 @@ test "at every width, no move shifts a word, and what he says fits the scene" {
   }
 }
 
+test "nor do the telescope, the lists, “Helped” or a rosette" {
+  set_time_limit(120s)
+  width = each(320, 601, 761, 1101, 1280)
+  (address, words) =
+    each(("/?lesson=1", "banana acorn"), ("/?secret=not-zigzag-or-mirror", "emu toot"))
+  tab = open_tab(address)
+  tab.set_frame_rate(4)
+  at_first = layout_at(tab, width)
+  letters = places_of(tab, css(".word .chalk"))
+  chalk(tab, words)
+  expect layout_at(tab, width) == at_first
+  expect tab.is_visible("All by yourself!") == (address == "/?lesson=1")
+  for control in ["Telescope", "List", "Hardest to rule out", "Hint", "Telescope"] {
+    if tab.is_visible(control) { tab.click(control) }
+    expect tab.is_visible("Helped") and layout_at(tab, width) == at_first
+    expect places_of(tab, css(".word .chalk")) == letters
+  }
+}
+
 test "the longest best score fits the room that's kept for it" {
   tab = open_tab("/?lesson=1")
   chalk(tab, "acorn alarm ant apple attic eel egg emu ewe owl oboe banana")

@@ -1,8 +1,11 @@
-// The buttons for a hint and for the telescope, the hint itself, and whether either was used.
+// The buttons for a hint and for the telescope, the hint itself, and whether either was used. On a
+// phone they're a bar, which also has the count and a button that unfolds the list.
 import icons { Icon }
 import ../rules/plan { Hint }
 
 pub view Aids(
+  left_count: Int,
+  edit is_list_open: Bool,
   hint: Hint?,
   can_hint: Bool,
   fewest: Int,
@@ -12,10 +15,25 @@ pub view Aids(
   on.switch_telescope,
 ) {
   <div class="aids">
-    if can_hint {
-      <button class="small" on.click={on.ask()}><Icon name={icons.lightbulb}/>"Hint"</button>
+    <p class="count">
+      <strong>{left_count.with_commas()}</strong>
+      <span aria-hidden="true">" ★"</span>
+      <span class="sr-only">" {if left_count == 1 { "star" } else { "stars" }}"</span>
+      " left"
+    </p>
+    if left_count > 0 {
+      <button
+        class="small unfold"
+        aria-expanded={@is_list_open}
+        on.click={@is_list_open = not @is_list_open}
+      >
+        <Icon name={if @is_list_open { icons.chevron_down } else { icons.list }}/>"List"
+      </button>
     }
-    <button class="small" aria-pressed={is_telescope_on} on.click={on.switch_telescope()}>
+    if can_hint {
+      <button class="small ask" on.click={on.ask()}><Icon name={icons.lightbulb}/>"Hint"</button>
+    }
+    <button class="small telescope" aria-pressed={is_telescope_on} on.click={on.switch_telescope()}>
       <Icon name={icons.telescope}/>"Telescope"
     </button>
     <p class="helped" role="status">

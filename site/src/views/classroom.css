@@ -28,24 +28,47 @@
 .goal { margin: 2px 0 0; color: var(--faint-chalk); font-size: 14px }
 .secret strong { color: var(--yellow-chalk) }
 
-aside { grid-area: notes; display: grid; align-content: start; gap: 12px }
+/* The notes take their height from the words, so a long list scrolls and the page stays as it is. */
+aside { grid-area: notes; display: flex; flex-direction: column; gap: 10px; contain: size }
+aside > :global(section) { min-height: 0; overflow-y: auto }
 
 @media (max-width: 1100px) {
   .pavement { grid-template: "secret notes" auto "court notes" auto "words notes" 1fr / minmax(0, 1fr) 240px }
 }
 
-/* The last row has room for the tallest notebook. If the page shrank with it, a window that's
-   scrolled to the end would scroll back, and take the words along. */
+/* The notes would be far below the word that was just picked, so they wait at the window's foot,
+   with the list folded away. The pavement always has room for them at their tallest. If the page
+   shrank with them, a window that's scrolled to the end would scroll back, and take the words along.
+   The scroll padding keeps the focus out from under them. */
 @media (max-width: 760px) {
-  .pavement { grid-template: "secret" "court" "words" 1fr "notes" minmax(380px, auto) / minmax(0, 1fr); padding-bottom: 12px }
+  :global(html) { --notes-room: min(300px, 100dvh - var(--scene-room, 0px) - 56px); scroll-padding-bottom: 80px }
+  :global(html:has(aside.open, aside.learned)) { scroll-padding-bottom: calc(var(--notes-room) + 4px) }
+  :global(.toasts) { --toasts-inset: auto 12px 76px auto }
+
+  .pavement { grid-template: "secret" "court" "words" / minmax(0, 1fr); padding-bottom: calc(var(--notes-room) + 8px) }
   .rule { font-size: 16px }
   .goal { font-size: 13px }
-  aside.learned { gap: 6px; padding: 8px 0 }
+
+  aside {
+    position: fixed;
+    inset: auto 0 0;
+    z-index: 4;
+    contain: none;
+    gap: 4px;
+    box-sizing: border-box;
+    max-height: var(--notes-room);
+    padding: 4px var(--gutter);
+    background: var(--night);
+    box-shadow: 0 -2px 8px rgb(0 0 0 / .4);
+  }
+
+  aside:not(.open) :global(.notebook) { display: none }
 }
 
-/* The report would be far below the word that was just picked, so it waits at the window's foot, if
-   that leaves room for some words. The padding keeps the focus out from under it. */
-@media (max-width: 760px) and (min-height: 300px) {
-  aside.learned { grid-row: 1 / -1; align-self: end; position: sticky; bottom: 0; z-index: 2; background: var(--asphalt) }
-  :global(html:has(aside.learned)) { scroll-padding-bottom: 260px }
+/* In so short a window the report would leave no room for words, so it comes after them. */
+@media (max-width: 760px) and (max-height: 299px) {
+  :global(html:has(aside.learned)) { scroll-padding-bottom: 80px }
+  .pavement { position: relative; padding-bottom: 320px }
+  aside.learned { position: absolute; grid-area: auto; max-height: 316px; padding-bottom: 72px }
+  aside.learned :global(.aids) { position: fixed; inset: auto 0 0; padding: 4px var(--gutter); background: inherit }
 }

@@ -30,6 +30,7 @@ pub view Classroom(topic: Topic, number: Int? = none, children: view()) {
   live turn = if @last_turn is some(last) and last.is_latest_on(@slate) { last } else { none }
 
   var listing = Listing.next
+  var is_list_open = false
   live listed = @listing.from(@left)
 
   // A pick counts only while the notebook lists it, since nothing else explains or clears its
@@ -107,7 +108,7 @@ pub view Classroom(topic: Topic, number: Int? = none, children: view()) {
         hinted={@hint?.word()}
         on.choose={choose(value)}
       />
-      <aside class.learned={@lesson.is_learned()}>
+      <aside class.learned={@lesson.is_learned()} class.open={@is_list_open}>
         if @lesson.is_learned() {
           <Report topic={topic} lesson={@lesson} slate={@slate}>children()</Report>
         } else {
@@ -121,6 +122,8 @@ pub view Classroom(topic: Topic, number: Int? = none, children: view()) {
           />
         }
         <Aids
+          left_count={@left.size}
+          is_list_open={edit @is_list_open}
           hint={@hint}
           can_hint={not @is_perfect}
           fewest={topic.fewest}

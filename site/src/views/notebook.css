@@ -34,7 +34,17 @@ button::before {
   rotate: 45deg;
 }
 
-small { flex: none; margin-left: auto; color: var(--faint-chalk); font: 12px var(--font-sans) }
+small { color: var(--faint-chalk); font: 12px / 1 var(--font-sans); white-space: nowrap }
+.notebook :global(:focus-visible) { outline-offset: -2px }
 button:hover { background: rgb(255 255 255 / .07) }
 button[aria-pressed="true"] { color: var(--blue-chalk); background: rgb(143 211 255 / .12) }
 button[aria-pressed="true"]::before { background: var(--blue-chalk) }
+
+/* The bar has the count, and the list has to leave room for some words. */
+@media (max-width: 760px) {
+  h2, h2 + .note { display: none }
+  .notebook :global([role="tablist"]) { margin: 0 }
+  button { min-height: 28px; align-items: center; padding-block: 2px; font-size: 14px; line-height: 1.1 }
+  .more { position: sticky; bottom: 0; background: var(--night) }
+  .note { margin-top: 2px; font-size: 12px; line-height: 1.2 }
+}

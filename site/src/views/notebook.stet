@@ -44,10 +44,12 @@ pub view Notebook(
           for it in listed key it.rule {
             <li>
               <button class="plain" aria-pressed={@picked.has(it.rule)} on.click={toggle(it.rule)}>
-                <span class="phrase">{it.rule.phrase()}</span>
-                if @listing == :hardest {
-                  " " <small>{it.mistakes.size().with_noun("word", "words")}</small>
-                }
+                <span>
+                  <span class="phrase">{it.rule.phrase()}</span>
+                  if @listing == :hardest {
+                    " " <small>"({it.mistakes.size().with_noun("word", "words")})"</small>
+                  }
+                </span>
               </button>
             </li>
           }

@@ -82,10 +82,10 @@ test "the other list has the four that the fewest words rule out" {
   chalk(tab, "muffin sofa")
   tab.click("Hardest to rule out")
   expect tab.texts(css(".notebook li")) == [
-    "if it has an N and it has a double letter 7 words",
-    "if it has a double letter 11 words",
-    "if it would fit under my hat and it has a double letter 11 words",
-    "if it has a double letter and it has no mother 11 words",
+    "if it has an N and it has a double letter (7 words)",
+    "if it has a double letter (11 words)",
+    "if it would fit under my hat and it has a double letter (11 words)",
+    "if it has a double letter and it has no mother (11 words)",
   ]
   expect tab.has_text(css(".more"), "…and 139 more.") and not tab.is_visible("Helped")
 }
@@ -143,7 +143,7 @@ test "a pick in one list doesn't count while the other is chosen" {
   expect both == "balloon bell eel egg noon otter parrot spoon toot iguana turnip"
   tab.click("Hardest to rule out")
   expect marked(tab) == "" and not tab.is_visible(no_one_word)
-  tab.click("if it has a double letter 11 words")
+  tab.click("if it has a double letter (11 words)")
   expect tab.count(css(".studied")) == 11
   tab.click("Next up his sleeve")
   expect marked(tab) == both

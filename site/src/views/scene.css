@@ -65,7 +65,7 @@
 /* He stays in view while the words scroll, if the window is tall enough for both. */
 @media (min-height: 620px) {
   .scene { position: sticky; top: 0; z-index: 3 }
-  :global(html) { scroll-padding-top: 310px }
+  :global(html) { --scene-room: 310px; scroll-padding-top: var(--scene-room) }
 }
 
 /* In a narrower bubble, his longest speeches fit the stage only in smaller type. */
@@ -84,4 +84,9 @@
   .greeting { font-size: 14px; line-height: 1.1 }
   .guess { font-size: 15px; line-height: 1.1 }
   .bubble .lead-in, .bubble .apology { margin-top: 2px; padding-top: 2px; font-size: 12px; line-height: 1.1 }
+}
+
+/* This is the scene's height, and a little more. */
+@media (max-width: 760px) and (min-height: 620px) {
+  :global(html) { --scene-room: calc(136px + (min(100vw, 520px) - 24px) * .343) }
 }
