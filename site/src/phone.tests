@@ -64,3 +64,35 @@ test "the last word can be reached with the list open" {
   wait(100ms)
   expect is_in_plain_view(tab, "window")
 }
+
+test "on a small phone, every lesson opens with a whole row of words in view" {
+  set_time_limit(120s)
+  tab = open_phone("/?lesson={each(1..=12)}")
+  (bar, words) = (tab.bounding_box(css("aside")), tab.bounding_boxes(css(".word")))
+  expect tab.bounding_box(css(".masthead")).y == 0.0
+  for word in words[..4] { expect word.y + word.height <= bar.y }
+}
+
+test "on a small phone, the captions are large enough to read, and each has its own room" {
+  set_time_limit(120s)
+  tab = open_phone("/?lesson=7")
+  tab.set_frame_rate(4)
+  chalk(tab, "muffin sofa")
+  wait(8s)
+  (scene, words) = (tab.bounding_box(css(".scene")), tab.bounding_boxes(css(".caption-word")))
+  expect words.size == 7
+  for at, word in words {
+    // Capitals are about this tall in 12 px type.
+    expect word.height >= 8.5 and word.y + word.height <= scene.y + scene.height - 4.0
+    expect not words[..at].any(other => other.overlaps(word))
+  }
+}
+
+test "the best score shows in full on a phone, clear of the squares and their button" {
+  tab = open_phone("/?lesson=1", 320, 640)
+  chalk(tab, "acorn alarm ant apple attic eel egg emu ewe owl oboe banana")
+  expect tab.texts(css(".best")) == ["Your best: 12 words"]
+  expect not tab.overflows_horizontally(css(".best"))
+  best = tab.bounding_box(css(".best"))
+  expect not tab.bounding_boxes(css(".court button")).any(button => button.overlaps(best))
+}

@@ -6,7 +6,7 @@ import ./helpers { chalk, figures, guess, squares }
 import ./rules/english { words_allowed }
 import ./rules/plain_game { PlainVisitor }
 import ./rules/words { Word }
-import ./views/handwriting { mark_in, writing_in }
+import ./views/handwriting { caption_in, mark_in, writing_in }
 
 with test_tabs
 
@@ -53,7 +53,7 @@ fn expect_true_lane(tab: BrowserTab, guess_phrase: Str) {
   for place in 1..=5 {
     square = ".lane > :nth-child({place})"
     word = Word.from_name(writing_in(tab, "{square} .test-word")) else panic("it isn't a word")
-    expect writing_in(tab, "{square} .caption") == caption(allowed.has(word), guessed.has(word))
+    expect caption_in(tab, square) == caption(allowed.has(word), guessed.has(word))
   }
 
   expect tab.has_text(css(".apology"), "5 of 5 right.") == (allowed == guessed)

@@ -1,7 +1,7 @@
 import test_tabs { css, open_tab, wait }
 import ../helpers { chalk, classic }
 import ../rules/words { Word }
-import ./handwriting { mark_in, writing_in }
+import ./handwriting { caption_in, mark_in, writing_in }
 
 with test_tabs
 
@@ -42,7 +42,7 @@ test "each test square has its own word, and then says what he did there" {
     == "balloon egg onion kitten giraffe"
   expect tab.count(css(".caption")) == 0
   wait(7s)
-  expect lane.map(square => writing_in(tab, "{square} .caption"))
+  expect lane.map(square => caption_in(tab, square))
     == ["missed me", "hop", "splosh", "missed me", "skip"]
 }
 

@@ -65,6 +65,17 @@ aside > :global(section) { min-height: 0; overflow-y: auto }
   aside:not(.open) :global(.notebook) { display: none }
 }
 
+/* A small phone has to show a row of words as a lesson opens. The best score goes beside the button
+   that washes the squares, which saves a line. */
+@media (max-width: 600px) {
+  .pavement { position: relative; row-gap: 4px; padding-top: 6px }
+  .secret h2 { font-size: 11px; line-height: 1.3; letter-spacing: .04em }
+  .best { position: absolute; grid-area: court; bottom: 5px; left: 0; width: 15em }
+  .best span { display: none }
+  .rule { font-size: 14px; line-height: 1.2 }
+  .goal { font-size: 12px; line-height: 1.25 }
+}
+
 /* In so short a window the report would leave no room for words, so it comes after them. */
 @media (max-width: 760px) and (max-height: 299px) {
   :global(html:has(aside.learned)) { scroll-padding-bottom: 80px }

@@ -143,7 +143,9 @@ view Secret(topic: Topic, number: Int?, best: Int?) {
       if number is some(place) { "Lesson {place} · " }
       "{topic.title} "
       <span class="best">
-        if best is some(words) { "· Your best: {words.with_noun("word", "words")}" }
+        if best is some(words) {
+          <span>"· "</span> "Your best: {words.with_noun("word", "words")}"
+        }
       </span>
     </h2>
     <p class="rule">

@@ -48,6 +48,14 @@ pub fn writing_in(tab: BrowserTab, selector: Str) -> Text {
     .join("")
 }
 
+// The words of a caption, each of which is chalked by itself.
+pub fn caption_in(tab: BrowserTab, selector: Str) -> Text {
+  words = "{selector} .caption-word"
+  List
+    .filled_by(tab.count(css(words)), at => writing_in(tab, "{words}:nth-child({at + 1})"))
+    .join(" ")
+}
+
 pub fn mark_in(tab: BrowserTab, selector: Str) -> Text {
   reading_of(strokes_at(tab, "{selector} .mark path"))
 }

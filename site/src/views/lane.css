@@ -18,7 +18,10 @@
 .passed.outcome-missed .test-word :global(.lettering) { animation: wave 180ms 6 alternate }
 @keyframes wave { to { translate: 0 -9px; rotate: -4deg } }
 
-.caption { color: var(--faint-chalk) }
+.test-word { translate: -2px 19px; scale: 1.05 }
+.caption { color: var(--faint-chalk); translate: -4px 52px; scale: .8 }
+.caption-word:first-child:not(:only-child) { translate: -17.5px }
+.caption-word + .caption-word { translate: 40px }
 .outcome-splashed .caption, .outcome-missed .caption { color: var(--yellow-chalk) }
 
 .puddle { fill: #2c5c9c; animation: spread 250ms ease-out }
@@ -57,3 +60,12 @@
 .dome { fill: #bfe8ff; opacity: .75 }
 .hull { fill: #6a6fa8 }
 .portholes { stroke: var(--yellow-chalk); stroke-width: 5; stroke-linecap: round }
+
+/* The lane is less than half its size on a phone, so the writing is as large as its squares allow,
+   and “missed me” takes two lines. */
+@media (max-width: 760px) {
+  .test-word { translate: -3px 17px; scale: 1.05 1.35 }
+  .caption { translate: -5px 53px; scale: 1.38 1.5 }
+  .caption-word:first-child:not(:only-child) { translate: 0 }
+  .caption-word + .caption-word { translate: 0 17px }
+}

@@ -40,12 +40,14 @@ view TestSquare(step: Step, is_passed: Bool) {
   >
     <path class="slab" d="M-50 -10Q0 -12 59 -10L51 36Q0 38 -59 36Z"/>
     if is_passed and @result == :splashed { <Puddle/> }
-    <g class="test-word" transform="translate(-2 19) scale(1.05)">
+    <g class="test-word">
       <Lettering text={step.word.name}/>
     </g>
     if is_passed {
-      <g class="caption" transform="translate(-4 52) scale(.8)">
-        <Lettering text={@result.caption}/>
+      <g class="caption">
+        for at, word in @result.caption.words().list() key at {
+          <g class="caption-word"><Lettering text={word}/></g>
+        }
       </g>
     }
   </g>

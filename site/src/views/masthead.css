@@ -41,3 +41,8 @@ nav a[aria-current] { border-color: var(--yellow-chalk); color: var(--yellow-cha
   nav { order: 1; width: 100% }
   nav a { flex: 1; width: auto; --hats-width: 21px }
 }
+
+@media (max-width: 600px) {
+  .masthead { padding-block: 2px 4px }
+  nav a { height: 32px }
+}

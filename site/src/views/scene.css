@@ -77,9 +77,13 @@
 }
 
 @media (max-width: 760px) {
-  .scene { --ground: calc((min(100vw, 520px) - 2 * var(--gutter)) * .12) }
-  .stage { grid-template: 128px auto / 100%; gap: 0; max-width: 520px; height: auto }
-  .bubble { order: -1; align-self: end; z-index: 1; padding: 6px 12px 5px; border-radius: 16px }
+  .scene { --ground: calc((min(100vw, 520px) - 2 * var(--gutter)) * .156) }
+
+  /* His longest speeches run over their row, and hide some of the sky. The room at the foot is for
+     a caption's second line. */
+  .stage { grid-template: 94px auto / 100%; gap: 0; max-width: 520px; height: auto }
+  .street { margin-bottom: 3.6% }
+  .bubble { order: -1; align-self: start; z-index: 1; margin-top: 4px; padding: 6px 12px 5px; border-radius: 16px }
   .bubble::before { top: calc(100% - 1px); right: 30px; left: auto; height: 14px; clip-path: polygon(0 0, 100% 0, 90% 100%) }
   .greeting { font-size: 14px; line-height: 1.1 }
   .guess { font-size: 15px; line-height: 1.1 }
@@ -88,5 +92,5 @@
 
 /* This is the scene's height, and a little more. */
 @media (max-width: 760px) and (min-height: 620px) {
-  :global(html) { --scene-room: calc(136px + (min(100vw, 520px) - 24px) * .343) }
+  :global(html) { --scene-room: calc(102px + (min(100vw, 520px) - 24px) * .379) }
 }

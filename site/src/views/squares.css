@@ -59,7 +59,8 @@ li { position: relative; display: grid; grid-area: calc(9 - var(--row)) / var(--
 }
 
 @media (max-width: 600px) {
-  ol { grid-template: repeat(3, 36px) / repeat(4, 1fr) }
+  ol { grid-template: repeat(3, 32px) / repeat(4, 1fr) }
   li { grid-area: auto }
+  .court > button { height: 24px; min-height: 0 }
   .square-number { font-size: 16px }
 }

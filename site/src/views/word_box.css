@@ -55,6 +55,7 @@ h3 {
 
 @media (max-width: 600px) {
   .words { grid-template-columns: repeat(auto-fill, minmax(68px, 1fr)) }
+  h3, .key { line-height: 16px }
   .word { height: 40px }
   .sighting { bottom: 1px }
 }
