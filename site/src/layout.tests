@@ -146,3 +146,22 @@ test "the longest best score fits the room that's kept for it" {
   expect tab.texts(css(".best")) == ["· Your best: 12 words"]
   expect not tab.overflows_horizontally(css(".best"))
 }
+
+test "the bubble's tail reaches from the bubble to him, at the start and at the finish" {
+  set_time_limit(120s)
+  width = each(340, 760, 761, 1280)
+  tab = open_tab(classic)
+  tab.set_frame_rate(4)
+  tab.resize(width, 800)
+  for time in [500ms, 8s] {
+    wait(time)
+    (tail, head) = (tab.bounding_box(css(".tail")), tab.bounding_box(css(".hopper .skin")))
+    expect tail.overlaps(tab.bounding_box(css(".bubble")))
+    if width <= 760 {
+      expect head.x < tail.x + tail.width / 2.0 < head.x + head.width
+      expect head.y - head.height < tail.y + tail.height < head.y
+    } else {
+      expect head.x + head.width < tail.x < head.x + head.width * 1.5
+    }
+  }
+}

@@ -4,6 +4,7 @@ import ../rules/trial { Step, test_word_count }
 import ./chalk { Lettering, label }
 import ./figure { Figure, Mood }
 
+const lane_width = 760
 const square_width = 116
 const ground = 192
 
@@ -13,10 +14,13 @@ fn x_of(place: Int) -> Int {
   32 + place * square_width
 }
 
+// How far along the lane a place is, from 0 to 1.
+pub fn share_of_lane(place: Int) -> F64 { F64(x_of(place)) / F64(lane_width) }
+
 // `reached` is the last place where he has come down. A word's true label shows once he's passed
 // it.
 pub view Lane(steps: [Step], hop: Hop, reached: Int, mood: Mood) {
-  <svg class="lane" viewBox="0 0 760 260" role="group" aria-label="Test words">
+  <svg class="lane" viewBox="0 0 {lane_width} 260" role="group" aria-label="Test words">
     for at, step in steps key at {
       <g transform="translate({x_of(at + 1)} {ground})">
         <TestSquare key={step} step={step} is_passed={at < reached}/>

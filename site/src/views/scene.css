@@ -21,9 +21,10 @@
   padding: 0 var(--gutter);
 }
 
-.street { position: relative; align-self: end }
+.street { grid-area: 1 / 1; position: relative; align-self: end }
 
 .bubble {
+  grid-area: 1 / 2;
   position: relative;
   align-self: center;
   margin: 10px 0;
@@ -36,16 +37,17 @@
   line-height: 1.25;
 }
 
-.bubble::before {
-  content: "";
-  position: absolute;
-  top: 50%;
-  left: -21px;
-  width: 22px;
-  height: 24px;
-  background: inherit;
-  clip-path: polygon(0 70%, 100% 0, 100% 100%);
+/* The bubble's tail follows him down the street. Its box begins at its tip, beside his mouth. */
+.tail {
+  grid-area: 1 / 1;
+  z-index: 1;
+  margin: 0 -21px 0 calc(var(--along) * 100% + 4.5%);
+  background: var(--paper);
+  clip-path: polygon(0 calc(100% - var(--ground) * 1.3), 100% calc(50% - 8px), 100% calc(50% + 8px));
+  transition: margin var(--time) linear;
 }
+
+.tail.arriving { transition: none }
 
 .bubble p { margin: 0 }
 .greeting { font-size: 17px; font-style: italic }
@@ -82,9 +84,19 @@
   /* His longest speeches run over their row, and hide some of the sky. The room at the foot is for
      a caption's second line. */
   .stage { grid-template: 94px auto / 100%; gap: 0; max-width: 520px; height: auto }
-  .street { margin-bottom: 3.6% }
-  .bubble { order: -1; align-self: start; z-index: 1; margin-top: 4px; padding: 6px 12px 5px; border-radius: 16px }
-  .bubble::before { top: calc(100% - 1px); right: 30px; left: auto; height: 14px; clip-path: polygon(0 0, 100% 0, 90% 100%) }
+  .street { grid-area: 2 / 1; margin-bottom: 3.6% }
+  .bubble { grid-area: 1 / 1; align-self: start; z-index: 1; margin-top: 4px; padding: 6px 12px 5px; border-radius: 16px }
+
+  /* Here it hangs from behind the bubble to just above his hat, and leans toward the middle. */
+  .tail {
+    --lean: calc((.5 - var(--along)) * 90px);
+    grid-area: 1 / 1 / 3;
+    width: 120px;
+    margin: 60px 0 28.5% calc(var(--along) * 100% - 60px);
+    clip-path: polygon(50% 100%, calc(50% + var(--lean) - 12px) 0, calc(50% + var(--lean) + 12px) 0);
+    transition: margin var(--time) linear, clip-path var(--time) linear;
+  }
+
   .greeting { font-size: 14px; line-height: 1.1 }
   .guess { font-size: 15px; line-height: 1.1 }
   .bubble .lead-in, .bubble .apology { margin-top: 2px; padding-top: 2px; font-size: 12px; line-height: 1.1 }

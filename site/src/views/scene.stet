@@ -7,7 +7,7 @@ import ../rules/turn { Turn }
 import ../sound
 import ../speech
 import ./figure { Mood }
-import ./lane { Lane }
+import ./lane { Lane, share_of_lane }
 import ./sky { Backdrop, Stars, daylight }
 
 const time_to_think = 900ms
@@ -53,6 +53,12 @@ pub view Scene(lesson: Lesson, turn: Turn?, misunderstandings: [Misunderstanding
         <Stars all={misunderstandings} chalked={lesson.words()}/>
         <Lane steps={@steps} hop={@hop} reached={@reached} mood={@mood}/>
       </div>
+      <div
+        class="tail"
+        class.arriving={@hop == at_the_start}
+        style.--along={share_of_lane(@hop.to)}
+        style.--time="{@hop.time().ms()}ms"
+      ></div>
       <Bubble lesson={lesson} turn={turn} steps={@steps} has_finished={@reached > @steps.size}/>
     </div>
   </section>
