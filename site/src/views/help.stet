@@ -28,6 +28,28 @@ pub view Help(on.close) {
       "A good trick is to chalk two words that are alike in almost every way, "
       "of which one is allowed and the other is forbidden."
     </p>
+    <h3>"The lists"</h3>
+    <p>
+      "Each star is a misunderstanding. “Next up his sleeve” lists those that he'll try next, and "
+      "“Hardest to rule out” those that the fewest words rule out. Pick one or several, and blue "
+      "marks go on the words that rule out all of them. On a phone, “List” opens them."
+    </p>
+    <h3>"The telescope"</h3>
+    <p>
+      "While it's on, “−119” under a word means that chalking it would put out 119 stars. On a "
+      "chalked word, “+293” means that rubbing out just that one would bring back 293, and “spare” "
+      "that it would bring back none."
+    </p>
+    <h3>"The rosette"</h3>
+    <p>
+      "Chalk a shortest lesson all by yourself, and that secret's rosette is yours for good. A hint "
+      "or the telescope costs no hats, but marks your squares “Helped”, and those can't earn it. "
+      "Lists and picks aren't help."
+    </p>
+    <p>
+      "To start afresh, turn the telescope off, and wash or rub out all your words. If there are "
+      "none, chalk one and rub it out. Helped words are still helped if you put them back."
+    </p>
     <h3>"How he thinks"</h3>
     <p>
       "A rule has one or two of these ideas, and the simplest is the one with the least fuss. "

@@ -12,3 +12,13 @@ test "the help lists his ideas by their fuss" with test_tabs {
   tab.click("Back to the game")
   expect tab.count(css("dialog")) == 0
 }
+
+test "the help explains the lists, the telescope and the rosette" with test_tabs {
+  tab = open_tab("/")
+  tab.click("How to play")
+  expect tab.texts(css("dialog h3"))
+    == ["The lists", "The telescope", "The rosette", "How he thinks"]
+  for name in ["Next up his sleeve", "Hardest to rule out", "spare", "Helped"] {
+    expect tab.has_text(css("dialog"), "“{name}”")
+  }
+}
