@@ -41,7 +41,7 @@ aside > :global(section) { min-height: 0; overflow-y: auto }
    shrank with them, a window that's scrolled to the end would scroll back, and take the words along.
    The scroll padding keeps the focus out from under them. */
 @media (max-width: 760px) {
-  :global(html) { --notes-room: min(300px, 100dvh - var(--scene-room, 0px) - 56px); scroll-padding-bottom: 80px }
+  :global(html) { --notes-room: min(300px, 100svh - var(--scene-room, 0px) - 56px); scroll-padding-bottom: 80px }
   :global(html:has(aside.open, aside.learned)) { scroll-padding-bottom: calc(var(--notes-room) + 4px) }
   :global(.toasts) { --toasts-inset: auto 12px 76px auto }
 

@@ -78,12 +78,16 @@
   .bubble .lead-in, .bubble .apology { margin-top: 4px; font-size: 13px }
 }
 
+/* In a short window his longest speeches run over their row and hide the sky, so that some words
+   are in view. */
+:global(html) { --speech-room: 94px }
+@media (min-height: 700px) { :global(html) { --speech-room: 132px } }
+
 @media (max-width: 760px) {
   .scene { --ground: calc((min(100vw, 520px) - 2 * var(--gutter)) * .156) }
 
-  /* His longest speeches run over their row, and hide some of the sky. The room at the foot is for
-     a caption's second line. */
-  .stage { grid-template: 94px auto / 100%; gap: 0; max-width: 520px; height: auto }
+  /* The room at the street's foot is for a caption's second line. */
+  .stage { grid-template: var(--speech-room) auto / 100%; gap: 0; max-width: 520px; height: auto }
   .street { grid-area: 2 / 1; margin-bottom: 3.6% }
   .bubble { grid-area: 1 / 1; align-self: start; z-index: 1; margin-top: 4px; padding: 6px 12px 5px; border-radius: 16px }
 
@@ -104,5 +108,5 @@
 
 /* This is the scene's height, and a little more. */
 @media (max-width: 760px) and (min-height: 620px) {
-  :global(html) { --scene-room: calc(102px + (min(100vw, 520px) - 24px) * .379) }
+  :global(html) { --scene-room: calc(var(--speech-room) + 8px + (min(100vw, 520px) - 24px) * .379) }
 }
