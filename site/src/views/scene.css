@@ -79,8 +79,9 @@
 }
 
 /* In a short window his longest speeches run over their row and hide the sky, so that some words
-   are in view. */
+   are in view. The narrowest have to give them more, or they'd hide his face too. */
 :global(html) { --speech-room: 94px }
+@media (max-width: 339px) { :global(html) { --speech-room: 112px } }
 @media (min-height: 700px) { :global(html) { --speech-room: 132px } }
 
 @media (max-width: 760px) {
