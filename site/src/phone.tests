@@ -5,6 +5,7 @@ with test_tabs
 
 fn open_phone(address: Str, width: Int = 340, height: Int = 640) -> BrowserTab {
   tab = open_blank_tab()
+  tab.add_touch_screen()
   tab.resize(width, height)
   tab.visit(address)
   tab

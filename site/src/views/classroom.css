@@ -70,7 +70,7 @@ aside > :global(section) { min-height: 0; overflow-y: auto }
 @media (max-width: 600px) {
   .pavement { position: relative; row-gap: 4px; padding-top: 6px }
   .secret h2 { font-size: 11px; line-height: 1.3; letter-spacing: .04em }
-  .best { position: absolute; grid-area: court; bottom: 5px; left: 0; width: 15em }
+  .best { position: absolute; grid-area: court; bottom: 5px; left: 0; width: auto }
   .best span { display: none }
   .rule { font-size: 14px; line-height: 1.2 }
   .goal { font-size: 12px; line-height: 1.25 }

@@ -44,5 +44,5 @@ nav a[aria-current] { border-color: var(--yellow-chalk); color: var(--yellow-cha
 
 @media (max-width: 600px) {
   .masthead { padding-block: 2px 4px }
-  nav a { height: 32px }
+  nav a, .tools button { height: 32px; min-height: 0 }
 }
