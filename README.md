@@ -122,12 +122,22 @@ words in view.
 - The squares never hold more than twelve words, or one word twice. Chalking puts a new word in the
   next square, if there is one. Rubbing out takes just that word, and the others keep their order.
   Washing takes them all.
-- Washing and putting back leaves the squares, his guess and the best score as they were. Putting
-  back never covers a word that's in the squares.
+- Washing and putting back leaves the squares, his guess, the best score and the rosette as they
+  were, even with help in between, and helped words come back helped. Putting back never covers a
+  word that's in the squares.
 - A move changes the best score only if the lesson then succeeds, and never makes it worse. It
   changes nothing that's kept under another secret's name.
 - Given the squares that were shown before a move, he never says that his guess has stayed when it
   has changed, or that it has changed when it has stayed.
+- Chalking or rubbing out a word changes the count of misunderstandings by exactly the number that
+  the telescope finds for it. Writing that as "−119" or "spare" is only tested.
+- "Hardest to rule out" has four of those that are left, or all if there are fewer. The hardest is
+  first, and none that's left out is harder. Counting their words, and ties, are only tested.
+- A word is marked exactly when there are picks and it rules out every one of them.
+- Help marks that secret's squares, and changes nothing else that's kept. A move under the telescope
+  is helped, and help ends only when a move with the telescope off takes the last word.
+- A rosette is earned exactly when a word is chalked or rubbed out, with no help, so that the lesson
+  succeeds with the minimum. Helped squares never earn one, and no move or help takes one away.
 
 **The proofs stop** at the values in site/src/rules, hopping.stet and speech.stet. They don't cover
 what the page passes to those functions, or what it draws from their answers. They take as given
@@ -147,15 +157,22 @@ that's added needs the same claims.
   one that can be made up.
 - That the page shows the true labels, guess, yellow dots, test hops and minimum. Every lesson is
   played beside the plain version, once with hints and once at random.
-- That the blue marks are those of the misunderstanding that's picked in the list.
+- That the page shows the telescope's true figures, to screen readers too, and the true hardest
+  four. The plain version finds a figure by making the move and counting again.
+- That the blue marks are those of the picks that are listed.
+- That every hint and look through the telescope is counted as help, and that help, lists and picks
+  leave the game on the page as it was. Games in two tabs are checked against the rules above.
 - That the dots and marks can be seen. test/dots.mjs finds them in a picture of the page, at three
   widths.
 - Which of his lines he says after what, and when "Put them back" is offered. Both are tried in two
   tabs, including one that misses the other's moves.
-- That a damaged lesson is told apart from the rest, which load as they were left. Twelve kinds of
+- That a damaged lesson is told apart from the rest, which load as they were left. Fourteen kinds of
   damage are tried.
-- That no move shifts a word or changes the page's height, at fifteen widths. On a phone that
-  relies on the notebook fitting in 380 px, and the tallest that was found takes 362.
+- That no move shifts a word or changes the page's height, at fifteen widths. Nor do the telescope,
+  the lists, "Helped" or a rosette, at five.
+- That a phone keeps its bar in view, and opens each lesson with a row of words. At 340 by 640 there
+  are 10 px to spare in DejaVu Sans, so a wider font could use them up.
+- That the bubble's tail reaches him, and that the captions are large enough on a phone.
 - That the square or word with the keyboard's focus is never hidden, at six sizes of window.
 - That the chalk spells each word, and that a tick means allowed. The tests read the strokes back,
   against a list of shapes that was checked by eye.
@@ -180,5 +197,6 @@ the dots and marks: the test for green and pink reads the style sheets.
 | app.stet, progress.stet | Which lesson the address names, and what the browser keeps. rules/save.stet reads it back. |
 | hopping.stet, speech.stet, remarks.stet, sound.stet | How the visitor moves, talks and sounds |
 
-The page uses Stet's look, icons, dialogs, toasts and tooltips. It leaves out widgets/tabs, since
-each lesson has an address, and so is a link.
+The page uses Stet's look, icons, dialogs, toasts and tooltips, and its tabs for the two lists. The
+lessons aren't tabs, since each has an address, and so is a link. A phone's list isn't a sheet or a
+popover, since it has to stay open while words are scrolled and picked.
