@@ -11,6 +11,7 @@ words as you can, and it dawns on him.
 - **Look ahead** in the list of what he'll try next, or of what's hardest to rule out. Pick some,
   and blue marks go on the words that rule out all of those.
 - **Look through the telescope** to see how many stars each word would put out, or bring back.
+  While it's on, one press rubs out the words that are spare.
 - **Earn three hats** in each of twelve lessons by using the fewest words possible. Hints and the
   telescope cost no hats.
 - **Earn a rosette** by doing that without either.
@@ -25,12 +26,14 @@ build.
     stet prove           # proves the claims
     stet release         # writes the site to site/dist
 
-## A question for the owner
+## Two questions about "Rub out spares"
 
-Should a shortest lesson earn the rosette if the player goes straight on to chalk another word? The
-telescope's ticket says both. Its case 4 earns one with BANANA and ACORN, and no move may take one
-away. Its case 2 chalks BANANA, ACORN and APPLE, and ends with none. The page keeps the rule, so in
-that order ACORN earns it. With BANANA chalked last, case 2 goes just as it's written.
+- **Should words that are spare only because of each other all go?** After BANANA, ACORN and APPLE,
+  the last two both show "spare", but without both he'd unlearn the lesson. None of the ticket's
+  cases has such words. The page brings back no star, so APPLE goes and ACORN stays.
+- **What if a frozen tab presses it, and has missed a spare word that another tab chalked?** The
+  ticket has a press leave no spare, and take only words that showed "spare", and here it can't do
+  both. The page leaves that word, and shows it as spare for the next press.
 
 ## The rules that it keeps
 
@@ -46,6 +49,8 @@ things about what words mean, but a secret is only ever about spelling.
 - After a word is chalked, he remarks on it, and says whether it changed his mind.
 - After a rub-out that leaves some words, he says "No more SOFA? I shall forget that I saw it.", and
   then "Then I must think again:" if his guess changed, or "No matter. I still think:" if it didn't.
+- After "Rub out spares", he says "Tidying up? I shall forget whatever has gone.", and goes on as
+  after any rub-out.
 - When he finds words without having seen the move, he remarks on the last, and says "Where was I?
   Ah, yes:". That's on opening a lesson, after "Put them back", and after another tab has changed
   its squares. It's also after a move in a tab that hadn't yet heard of such a change.
@@ -63,6 +68,16 @@ reloads.
 - A chalked word shows how many would come back if it alone were rubbed out, as "+293", or "spare"
   if none. Its square shows that in place of the tally.
 
+**"Rub out spares"** is shown only while that tab's telescope is on, and is disabled when no chalked
+word is spare.
+
+- A press goes through the words that showed "spare", from the last square to the first, and rubs
+  out each that's still spare in its turn. The others close up in their order, and none is spare.
+- So it brings back no star, and never changes his guess or undoes a success. It doesn't search for
+  the choice of spares that would leave the fewest words.
+- It's one move, which is saved and scored as a rub-out is, and doesn't offer "Put them back".
+- The telescope stays on, and takes the keyboard's focus.
+
 **The lists.** A lesson opens on "Next up his sleeve", which has the four that follow his guess.
 "Hardest to rule out" has the four that the fewest words rule out, of all that are left, his guess
 included. Ties go in the order that he thinks of them. A pick counts only while it's in the list
@@ -79,8 +94,9 @@ or moves while it's on. Lists and picks aren't help.
   learns of it then.
 
 **The rosette** is earned by chalking or rubbing out a word, so that unhelped squares hold a
-shortest lesson. Putting words back doesn't earn it. It's the secret's for good, and shows on the
-lesson's link and in every later report, which adds "won earlier" if these squares wouldn't earn it.
+shortest lesson. It's earned at that moment, whatever is chalked next. Putting words back doesn't
+earn it. It's the secret's for good, and shows on the lesson's link and in every later report, which
+adds "won earlier" if these squares wouldn't earn it.
 
 The page can't know what a player remembers. Someone who takes hints, washes, and chalks the same
 words again earns the rosette. So does someone who reads them off a telescope that was left on in
@@ -90,8 +106,8 @@ another tab.
 switching the telescope or the list, or "Helped" or a rosette appearing.
 
 **On a phone,** which is 760 px wide or less, the count, Hint and the telescope stay at the foot of
-the window, and "List" opens the list above them. At 340 by 640, each lesson opens with a row of
-words in view.
+the window, with "Rub out spares" just above the telescope while that's on. "List" opens the list
+above them. At 340 by 640, each lesson opens with a row of words in view.
 
 **What's kept.** Each secret has its own squares, best score and rosette, and is helped or not.
 

@@ -43,7 +43,6 @@ test "rubbing out a spare word earns it, unless the telescope was used to find t
   expect has_rosette(tab) == not is_looking
 }
 
-// README.md has a question about this.
 test "a shortest lesson earns it even on the way to a longer one" {
   tab = open_tab("/?lesson=1")
   chalk(tab, "banana acorn apple")
