@@ -7,8 +7,12 @@ import ./rules/turn { Turn }
 // `turn` is this tab's move that left the squares as they are, or none if he found them so.
 pub fn greeting(lesson: Lesson, turn: Turn?) -> Text {
   last = lesson.examples.last() else return "Good evening! I'm new to this planet. May I play?"
-  if turn is some(seen) and seen.was_seen() and seen.move is :rub_out(word) {
-    return "No more {word.name.upper_ascii()}? I shall forget that I saw it."
+  if turn is some(seen) and seen.was_seen() {
+    if seen.move is :rub_out(word) {
+      return "No more {word.name.upper_ascii()}? I shall forget that I saw it."
+    }
+
+    if seen.move is :rub_out_spares(_) { return "Tidying up? I shall forget whatever has gone." }
   }
 
   remark_on(last.word)
@@ -27,8 +31,8 @@ pub fn lead_in(lesson: Lesson, turn: Turn?) -> Str {
   if not seen.was_seen() { return finding_his_place }
   has_stayed = Lesson(lesson.secret, seen.before.court.words).guess == lesson.guess
   match seen.move {
-    :rub_out(_) if has_stayed => "No matter. I still think:"
-    :rub_out(_) => "Then I must think again:"
+    :rub_out(_) | :rub_out_spares(_) if has_stayed => "No matter. I still think:"
+    :rub_out(_) | :rub_out_spares(_) => "Then I must think again:"
     :chalk(_) if has_stayed => "It's just as I thought:"
     :chalk(_) if lesson.is_learned() => "Oh! Now it dawns on me:"
     :chalk(_) => changes_of_mind[(lesson.examples.size - 1) % changes_of_mind.size]

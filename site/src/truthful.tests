@@ -158,6 +158,27 @@ test "through a game under the telescope, every word has its true figure" {
   }
 }
 
+test "through a game of tidying up, each press takes the words that a plain player would" {
+  set_time_limit(120s)
+  number = each(2, 7, 12)
+  var dice = random.new(number), chalked = List<Word>(), presses = 0
+  tab = open_tab("/?lesson={number}")
+  plain = PlainVisitor(secret_shown(tab))
+  tab.click("Telescope")
+  for _ in 0..6 {
+    for _ in 0..4 { pick(tab, edit chalked, Word.all[dice.below(Word.all.size)]) }
+    tidied = plain.tidied(chalked)
+    expect tab.is_disabled("Rub out spares") == (tidied == chalked)
+    if tidied == chalked { continue }
+    tab.click("Rub out spares")
+    (chalked, presses) = (tidied, presses + 1)
+    expect squares(tab) == names(chalked) and not tab.texts(css(".tally")).has("spare")
+    expect guess(tab) == "A word is allowed {plain.guess(chalked)}."
+  }
+
+  expect presses >= 3
+}
+
 // Follows the hints to the end, which should take just `fewest` words.
 fn expect_taught_with(tab: BrowserTab, plain: PlainVisitor, fewest: Int) {
   expect tab.has_text(css(".goal"), "It can be done with {fewest}.")

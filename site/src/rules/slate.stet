@@ -2,6 +2,8 @@
 import json { Json }
 import ./court { Court }
 import ./lesson { Lesson }
+import ./misunderstandings { misunderstandings_of }
+import ./spares { without_spares }
 import ./topic { Topic }
 import ./words { Word }
 
@@ -28,7 +30,8 @@ pub fn Slate.new() -> Slate { Slate {} }
 // What a wash took, and the stamp that it left on the slate.
 pub data Washed { court: Court, is_helped: Bool, stamp: u32 }
 
-pub type Move = chalk(Word) | rub_out(Word) | wash | put_back(Washed)
+// `rub_out_spares` has the words that showed "spare" in the tab that makes the move.
+pub type Move = chalk(Word) | rub_out(Word) | rub_out_spares(List<Word>) | wash | put_back(Washed)
 
 // The player has asked for a hint, or turned the telescope on.
 pub fn Slate.help(edit self) {
@@ -52,6 +55,8 @@ pub fn Slate.play(edit self, topic: Topic, move: Move, is_telescope_on: Bool) {
       @court.words == before + [word]
     }
     :rub_out(word) => @court.words == before.filter(other => other != word)
+    :rub_out_spares(shown) =>
+      @court.words == without_spares(old @court, shown, misunderstandings_of(topic.secret)).words
     :wash => @court.words.is_empty()
     :put_back(washed) => if before.is_empty() and old @stamp == washed.stamp {
       @court.words == washed.court.words
@@ -82,7 +87,7 @@ pub fn Slate.play(edit self, topic: Topic, move: Move, is_telescope_on: Bool) {
   // squares hold a shortest lesson.
   claim @has_rosette
     == (old @has_rosette
-      or (move is (:chalk(_) | :rub_out(_))
+      or (move is (:chalk(_) | :rub_out(_) | :rub_out_spares(_))
         and @court.words != before
         and not (old @is_helped or is_telescope_on)
         and Lesson(topic.secret, @court.words).is_learned()
@@ -96,6 +101,8 @@ pub fn Slate.play(edit self, topic: Topic, move: Move, is_telescope_on: Bool) {
   match move {
     :chalk(word) => @court.chalk(word)
     :rub_out(word) => @court.rub_out(word)
+    :rub_out_spares(shown) =>
+      @court = without_spares(@court, shown, misunderstandings_of(topic.secret))
     :wash => @court = Court()
     :put_back(washed) => if word_count == 0 and @stamp == washed.stamp { @court = washed.court }
   }
@@ -107,7 +114,8 @@ pub fn Slate.play(edit self, topic: Topic, move: Move, is_telescope_on: Bool) {
   }
 
   if is_telescope_on { @is_helped = true }
-  if move is (:chalk(_) | :rub_out(_)) and Lesson(topic.secret, @court.words).is_learned() {
+  is_scored = move is (:chalk(_) | :rub_out(_) | :rub_out_spares(_))
+  if is_scored and Lesson(topic.secret, @court.words).is_learned() {
     @best = min(@court.words.size, @best else @court.words.size)
     has_moved = @court.words.size != word_count
     if is_unaided and has_moved and @court.words.size == topic.fewest { @has_rosette = true }

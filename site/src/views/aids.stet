@@ -1,5 +1,5 @@
-// The buttons for a hint and for the telescope, the hint itself, and whether either was used. On a
-// phone they're a bar, which also has the count and a button that unfolds the list.
+// The buttons for a hint, the telescope and the spares, the hint itself, and whether there was help.
+// On a phone they're a bar, which also has the count and a button that unfolds the list.
 import icons { Icon }
 import ../rules/plan { Hint }
 
@@ -10,10 +10,18 @@ pub view Aids(
   can_hint: Bool,
   fewest: Int,
   is_telescope_on: Bool,
+  has_spares: Bool,
   is_helped: Bool,
   on.ask,
   on.switch_telescope,
+  on.rub_out_spares,
 ) {
+  // The press disables its own button, which can't then keep the focus.
+  fn rub_out_spares() {
+    on.rub_out_spares()
+    Window.focus("telescope")
+  }
+
   <div class="aids">
     <p class="count">
       <strong>{left_count.with_commas()}</strong>
@@ -33,7 +41,14 @@ pub view Aids(
     if can_hint {
       <button class="small ask" on.click={on.ask()}><Icon name={icons.lightbulb}/>"Hint"</button>
     }
-    <button class="small telescope" aria-pressed={is_telescope_on} on.click={on.switch_telescope()}>
+    // An Enter that's still held from "Rub out spares" mustn't switch it off.
+    <button
+      id="telescope"
+      class="small telescope"
+      aria-pressed={is_telescope_on}
+      on.click={on.switch_telescope()}
+      on.keydown.enter={if event.repeat { event.prevent_default() }}
+    >
       <Icon name={icons.telescope}/>"Telescope"
     </button>
     <p class="helped" role="status">
@@ -43,6 +58,11 @@ pub view Aids(
         </span>
       }
     </p>
+    if is_telescope_on {
+      <button class="small spares" disabled={not has_spares} on.click={rub_out_spares()}>
+        <Icon name={icons.eraser}/>"Rub out spares"
+      </button>
+    }
     <p class="hint" role="status">
       match hint {
         some(:chalk(word)) => "Try chalking {word.name.upper_ascii()}."

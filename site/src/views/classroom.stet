@@ -7,6 +7,7 @@ import ../rules/misunderstandings { misunderstandings_of, ruled_out_by_each }
 import ../rules/plan
 import ../rules/rule { Rule }
 import ../rules/slate { Move }
+import ../rules/spares { spares_among }
 import ../rules/telescope { Sighting, sighting_of }
 import ../rules/topic { Topic }
 import ../rules/turn { Turn }
@@ -53,6 +54,8 @@ pub view Classroom(topic: Topic, number: Int? = none, children: view()) {
   } else {
     Map<Word, Sighting>()
   }
+
+  live spares = if @is_telescope_on { spares_among(@court.words, @misunderstandings) } else { List<Word>() }
 
   live is_perfect = @lesson.is_learned() and @court.words.size == topic.fewest
 
@@ -128,9 +131,11 @@ pub view Classroom(topic: Topic, number: Int? = none, children: view()) {
           can_hint={not @is_perfect}
           fewest={topic.fewest}
           is_telescope_on={@is_telescope_on}
+          has_spares={not @spares.is_empty()}
           is_helped={@slate.is_helped}
           on.ask={ask_for_hint()}
           on.switch_telescope={switch_telescope()}
+          on.rub_out_spares={play(:rub_out_spares(@spares))}
         />
       </aside>
     </div>
