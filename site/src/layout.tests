@@ -140,6 +140,22 @@ test "nor do the telescope, the lists, “Helped” or a rosette" {
   }
 }
 
+test "nor does rubbing out the spares, and what he says then fits the scene" {
+  set_time_limit(120s)
+  tab = open_tab("/?secret=not-zigzag-and-not-early")
+  tab.set_frame_rate(4)
+  at_first = widths.map(width => layout_at(tab, width))
+  chalk(tab, "egg sock banana wig sofa toad balloon pup")
+  tab.click("Telescope")
+  tab.click("Rub out spares")
+  wait(8s)
+  for at, width in widths {
+    expect (width, layout_at(tab, width)) == (width, at_first[at])
+    (scene, bubble) = (tab.bounding_box(css(".scene")), tab.bounding_box(css(".bubble")))
+    expect scene.y <= bubble.y and bubble.y + bubble.height <= scene.y + scene.height
+  }
+}
+
 test "the longest best score fits the room that's kept for it" {
   tab = open_tab("/?lesson=1")
   chalk(tab, "acorn alarm ant apple attic eel egg emu ewe owl oboe banana")

@@ -1,5 +1,5 @@
 import test_tabs { BrowserTab, css, open_blank_tab, wait }
-import ./helpers { chalk, figures }
+import ./helpers { chalk, figures, squares }
 
 with test_tabs
 
@@ -31,6 +31,42 @@ test "the count, Hint and the telescope stay in view while the words scroll, eve
     tab.press("enter")
     expect tab.texts(css(".count strong")) == [count]
     for target in [css(".count"), "Hint", "Telescope"] { expect is_in_window(tab, target, height) }
+  }
+}
+
+test "“Rub out spares” is in view with its whole label, and one tap tidies twelve squares" {
+  set_time_limit(120s)
+  (width, height) = each((340, 640), (320, 256), (760, 360))
+  tab = open_phone("/?secret=has_o-and-vowel_pair", width, height)
+  chalk(tab, "banjo ostrich cactus ant llama kitten cheese oboe bell spinach kazoo bee")
+  tab.click("Hint")
+  tab.click("Telescope")
+  tab.focus("window")
+  (button, word) = (tab.bounding_box("Rub out spares"), tab.bounding_box("window"))
+  for target in ["Rub out spares", "Telescope"] { expect is_in_window(tab, target, height) }
+  expect button.x >= 0.0 and button.x + button.width <= F64(width)
+  expect not tab.overflows_horizontally("Rub out spares")
+  others = tab.bounding_boxes(css(".aids > :not(.spares)"))
+  expect not others.any(other => other.overlaps(button)) and not word.overlaps(button)
+
+  tab.tap("Rub out spares")
+  expect squares(tab) == ["banjo", "oboe", "kazoo", "bee"] and tab.bounding_box("window") == word
+  expect tab.count(css(".report .earned")) == 3 and tab.has_text(css(".best"), "best: 4 words")
+  expect tab.is_focused("Telescope") and is_in_window(tab, "Telescope", height)
+}
+
+test "“Rub out spares” moves no other button, and never covers the word with the focus" {
+  set_time_limit(120s)
+  tab = open_phone("/?lesson=7", 320)
+  chalk(tab, "sausage sofa")
+  buttons = tab.bounding_boxes(css(".aids button"))
+  tab.click("Telescope")
+  tab.click("Hint")
+  expect tab.bounding_boxes(css(".aids button:not(.spares)")) == buttons
+  tab.focus("attic")
+  while not tab.is_focused("window") {
+    tab.press("tab")
+    expect is_in_plain_view(tab, css(".word:focus"))
   }
 }
 

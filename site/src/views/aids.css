@@ -7,7 +7,8 @@ button[aria-pressed="true"], button[aria-expanded="true"] { border-color: var(--
 .helped span { padding: 1px 6px; border-radius: 8px; background: rgb(255 255 255 / .16) }
 .count, .unfold { display: none }
 
-/* Each button has a column of its own, so none moves when another comes or goes. */
+/* Each button has a place of its own, so none moves when another comes or goes. There's no room for
+   a fourth beside the count, so "Rub out spares" shares the hint's row. */
 @media (max-width: 760px) {
   .aids {
     display: grid;
@@ -24,4 +25,6 @@ button[aria-pressed="true"], button[aria-expanded="true"] { border-color: var(--
   .unfold { grid-area: unfold; display: flex }
   .ask { grid-area: ask }
   .telescope { grid-area: telescope }
+  .spares { grid-area: 1 / unfold / 2 / telescope; align-self: end; flex-direction: row; gap: 6px; height: 32px; margin-bottom: 4px }
+  .aids:has(.spares) .hint { grid-column: count; align-self: center }
 }

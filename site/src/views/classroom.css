@@ -41,9 +41,10 @@ aside > :global(section) { min-height: 0; overflow-y: auto }
    shrank with them, a window that's scrolled to the end would scroll back, and take the words along.
    The scroll padding keeps the focus out from under them. */
 @media (max-width: 760px) {
-  :global(html) { --notes-room: min(300px, 100svh - var(--scene-room, 0px) - 56px); scroll-padding-bottom: 80px }
+  :global(html) { --notes-room: min(300px, 100svh - var(--scene-room, 0px) - 56px); --spares-room: 0px; scroll-padding-bottom: calc(80px + var(--spares-room)) }
+  :global(html:has(.spares)) { --spares-room: 36px }
   :global(html:has(aside.open, aside.learned)) { scroll-padding-bottom: calc(var(--notes-room) + 4px) }
-  :global(.toasts) { --toasts-inset: auto 12px 76px auto }
+  :global(.toasts) { --toasts-inset: auto 12px calc(76px + var(--spares-room)) auto }
 
   .pavement { grid-template: "secret" "court" "words" / minmax(0, 1fr); padding-bottom: calc(var(--notes-room) + 8px) }
   .rule { font-size: 16px }
@@ -78,8 +79,8 @@ aside > :global(section) { min-height: 0; overflow-y: auto }
 
 /* In so short a window the report would leave no room for words, so it comes after them. */
 @media (max-width: 760px) and (max-height: 299px) {
-  :global(html:has(aside.learned)) { scroll-padding-bottom: 80px }
+  :global(html:has(aside.learned)) { scroll-padding-bottom: calc(80px + var(--spares-room)) }
   .pavement { position: relative; padding-bottom: 320px }
-  aside.learned { position: absolute; grid-area: auto; max-height: 316px; padding-bottom: 72px }
+  aside.learned { position: absolute; grid-area: auto; max-height: 316px; padding-bottom: calc(72px + var(--spares-room)) }
   aside.learned :global(.aids) { position: fixed; inset: auto 0 0; padding: 4px var(--gutter); background: inherit }
 }
