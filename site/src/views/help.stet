@@ -40,6 +40,10 @@ pub view Help(on.close) {
       "chalked word, “+293” means that rubbing out just that one would bring back 293, and “spare” "
       "that it would bring back none."
     </p>
+    <p>
+      "With the telescope on, “Rub out spares” clears your squares of spare words in one press. If "
+      "words are spare only because of each other, it keeps enough of them that no star comes back."
+    </p>
     <h3>"The rosette"</h3>
     <p>
       "Chalk a shortest lesson all by yourself, and that secret's rosette is yours for good. A hint "

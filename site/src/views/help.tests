@@ -18,7 +18,7 @@ test "the help explains the lists, the telescope and the rosette" with test_tabs
   tab.click("How to play")
   expect tab.texts(css("dialog h3"))
     == ["The lists", "The telescope", "The rosette", "How he thinks"]
-  for name in ["Next up his sleeve", "Hardest to rule out", "spare", "Helped"] {
+  for name in ["Next up his sleeve", "Hardest to rule out", "spare", "Rub out spares", "Helped"] {
     expect tab.has_text(css("dialog"), "“{name}”")
   }
 }
