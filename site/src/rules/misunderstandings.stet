@@ -25,6 +25,8 @@ pub fn misunderstandings_of(secret: Rule) -> List<Misunderstanding> {
     if lesson.secret == secret { lesson.is_learned() == are_ruled_out(result, lesson.words()) }
   }
 
+  claim never panics
+
   var found = List<Misunderstanding>(), seen = Set<WordSet>()
   rules = rules_by_fuss()
   for at, rule in rules {

@@ -81,7 +81,8 @@ pub fn PlainVisitor.figure(self, chalked: [Word], word: Word) -> Text {
   }
 }
 
-// What's left once the last word that shows "spare" has been rubbed out, for as long as there is one.
+// What's left once the last word that shows "spare" has been rubbed out, for as long as there is
+// one.
 pub fn PlainVisitor.tidied(self, chalked: [Word]) -> List<Word> {
   spare = chalked.last_where(word => @figure(chalked, word) == "spare") else return chalked
   @tidied(chalked.filter(word => word != spare))

@@ -96,6 +96,8 @@ pub fn Slate.play(edit self, topic: Topic, move: Move, is_telescope_on: Bool) {
   // Helped squares never earn it.
   claim if old @is_helped or @is_helped { @has_rosette == old @has_rosette }
 
+  claim never panics
+
   word_count = @court.words.size
   is_unaided = not @is_helped and not is_telescope_on
   match move {

@@ -28,7 +28,9 @@ pub fn Turn.washed(self) -> Washed? {
 // What may come between a wash and putting back, and which of the two are under the telescope.
 pub data Looks { is_on_for_wash: Bool, is_helped_between: Bool, is_on_for_put_back: Bool }
 
-spec fn washed_and_put_back(topic: Topic, start: Slate, looks: Looks) -> Slate {
+// This isn't a `spec fn`, since the prover can't tell that listing the misunderstandings fits in
+// memory.
+fn washed_and_put_back(topic: Topic, start: Slate, looks: Looks) -> Slate {
   var slate = start
   slate.play(topic, :wash, looks.is_on_for_wash)
   wash = Turn { move: :wash, shown: start.court, before: start, after: slate }

@@ -1,5 +1,5 @@
-// The buttons for a hint, the telescope and the spares, the hint itself, and whether there was help.
-// On a phone they're a bar, which also has the count and a button that unfolds the list.
+// The buttons for a hint, the telescope and the spares, the hint itself, and whether there was
+// help. On a phone they're a bar, which also has the count and a button that unfolds the list.
 import icons { Icon }
 import ../rules/plan { Hint }
 

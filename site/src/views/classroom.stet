@@ -55,7 +55,11 @@ pub view Classroom(topic: Topic, number: Int? = none, children: view()) {
     Map<Word, Sighting>()
   }
 
-  live spares = if @is_telescope_on { spares_among(@court.words, @misunderstandings) } else { List<Word>() }
+  live spares = if @is_telescope_on {
+    spares_among(@court.words, @misunderstandings)
+  } else {
+    List<Word>()
+  }
 
   live is_perfect = @lesson.is_learned() and @court.words.size == topic.fewest
 
