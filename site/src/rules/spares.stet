@@ -35,7 +35,6 @@ pub fn without_spares(court: Court, shown: [Word], all: [Misunderstanding]) -> C
   var tidied = court
   last_first = shown.reversed()
   for at, word in last_first {
-    invariant every other in court.words { tidied.words.has(other) or shown.has(other) }
     invariant tidied.words == court.words.filter(other => tidied.words.has(other))
     invariant every done in last_first[..at] { not is_spare(done, all, tidied.words) }
     invariant every it in all { it.survives(tidied.words) == it.survives(court.words) }
