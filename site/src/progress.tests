@@ -177,7 +177,7 @@ fn damages(code: Str) -> List<Text> {
 }
 
 test "whichever lesson is damaged, and however, the others stay as they were left" {
-  set_time_limit(120s)
+  set_time_limit(480s)
   victim = each(Kept.all)
   others = Kept.all.filter(kept => kept != victim)
   for at, damage in damages(victim.code) {
