@@ -147,6 +147,9 @@ above them. At 340 by 640, each lesson opens with a row of words in view.
   has changed, or that it has changed when it has stayed.
 - Chalking or rubbing out a word changes the count of misunderstandings by exactly the number that
   the telescope finds for it. Writing that as "−119" or "spare" is only tested.
+- "Rub out spares" takes only words that it's told showed "spare", adds none, and keeps the others'
+  order. It brings back no star and undoes no success. If the tab has missed no move, it leaves no
+  word spare. Which words stay when there's a choice, and that his guess stays, are only tested.
 - "Hardest to rule out" has four of those that are left, or all if there are fewer. The hardest is
   first, and none that's left out is harder. Counting their words, and ties, are only tested.
 - A word is marked exactly when there are picks and it rules out every one of them.
@@ -175,6 +178,8 @@ that's added needs the same claims.
   played beside the plain version, once with hints and once at random.
 - That the page shows the telescope's true figures, to screen readers too, and the true hardest
   four. The plain version finds a figure by making the move and counting again.
+- That "Rub out spares" is enabled just when a word is spare, and leaves the words that the plain
+  version would. Also that it keeps the focus on a control, and works in a tab that's missed a move.
 - That the blue marks are those of the picks that are listed.
 - That every hint and look through the telescope is counted as help, and that help, lists and picks
   leave the game on the page as it was. Games in two tabs are checked against the rules above.
@@ -186,8 +191,8 @@ that's added needs the same claims.
   damage are tried.
 - That no move shifts a word or changes the page's height, at fifteen widths. Nor do the telescope,
   the lists, "Helped" or a rosette, at five.
-- That a phone keeps its bar in view, and opens each lesson with a row of words. At 340 by 640 there
-  are 10 px to spare in DejaVu Sans, so a wider font could use them up.
+- That a phone keeps its bar in view, "Rub out spares" included, and opens each lesson with a row of
+  words. At 340 by 640 there are 10 px to spare in DejaVu Sans, so a wider font could use them up.
 - That the bubble's tail reaches him, and that the captions are large enough on a phone.
 - That the square or word with the keyboard's focus is never hidden, at six sizes of window.
 - That the chalk spells each word, and that a tick means allowed. The tests read the strokes back,
@@ -207,7 +212,7 @@ the dots and marks: the test for green and pink reads the style sheets.
 | In site/src | What it has |
 |-|-|
 | rules/ | The game, with no vars or views. Read lesson.stet and visitor.stet first, and plan.stet for the search. |
-| rules/proofs/ | The lemmas for the search and the misunderstandings |
+| rules/proofs/ | The lemmas for the search, the misunderstandings and the spares |
 | rules/english.tests, rules/plain_game.tests, views/handwriting.tests | The tests' own ways to read a phrase, play the game and read chalk. Keep them apart from the code that they check. |
 | views/ | The drawings and controls, each with its style sheet. classroom.stet puts a lesson together. |
 | app.stet, progress.stet | Which lesson the address names, and what the browser keeps. rules/save.stet reads it back. |
