@@ -129,8 +129,8 @@ above them. At 340 by 640, each lesson opens with a row of words in view.
 - A lesson succeeds exactly when the guess and the secret agree on all 60 words, however they're
   phrased. That's also exactly when no misunderstanding is left.
 - "It can be done with 4" is the true minimum, for made-up secrets too: some four words teach him,
-  and no fewer do. A lesson that succeeds earns three hats if it has that many, two if it has up to
-  two more, and otherwise one.
+  and no fewer do. A lesson that succeeds earns three hats with the minimum, two with up to two more
+  words, and otherwise one.
 - A hint to chalk a word keeps a shortest lesson within reach, and a hint to rub one out names the
   first word that put it out of reach. There's a hint unless the squares hold a shortest lesson.
 - On the test words he lands just where his guess says to, and he gets them all right only if the
@@ -139,30 +139,38 @@ above them. At 340 by 640, each lesson opens with a row of words in view.
   next square, if there is one. Rubbing out takes just that word, and the others keep their order.
   Washing takes them all.
 - Washing and putting back leaves the squares, his guess, the best score and the rosette as they
-  were, even with help in between, and helped words come back helped. Putting back never covers a
-  word that's in the squares.
+  were, even with help in between. Helped words come back helped. Putting back never replaces a word
+  that's in the squares.
 - A move changes the best score only if the lesson then succeeds, and never makes it worse. It
   changes nothing that's kept under another secret's name.
-- Given the squares that were shown before a move, he never says that his guess has stayed when it
-  has changed, or that it has changed when it has stayed.
+- He never says that his guess has stayed when a move has changed it, or that it has changed when it
+  has stayed.
 - Chalking or rubbing out a word changes the count of misunderstandings by exactly the number that
   the telescope finds for it. Writing that as "−119" or "spare" is only tested.
-- "Rub out spares" takes only words that it's told showed "spare", adds none, and keeps the others'
-  order. It brings back no star and undoes no success. If the tab has missed no move, it leaves no
-  word spare. Which words stay when there's a choice, and that his guess stays, are only tested.
-- "Hardest to rule out" has four of those that are left, or all if there are fewer. The hardest is
-  first, and none that's left out is harder. Counting their words, and ties, are only tested.
-- A word is marked exactly when there are picks and it rules out every one of them.
-- Help marks that secret's squares, and changes nothing else that's kept. A move under the telescope
-  is helped, and help ends only when a move with the telescope off takes the last word.
+- "Rub out spares" takes only words that showed "spare", adds none, and keeps the others' order. It
+  brings back no star and undoes no success. It leaves no word spare, unless its tab has missed
+  another's move. Which words stay when there's a choice, and that his guess stays, are only tested.
+- "Hardest to rule out" lists four of the misunderstandings that are left, or as many as there are.
+  The hardest is first, and none that's left out is harder. That none is listed twice, the number of
+  words beside each, and the order of ties are only tested.
+- A word gets a blue mark exactly when there are picks and it rules out every one of them.
+- Help marks that secret's squares as helped, and changes nothing else that's kept. A move with the
+  telescope on is helped too. The mark goes only when a move with the telescope off takes the last
+  word.
 - A rosette is earned exactly when a word is chalked or rubbed out, with no help, so that the lesson
   succeeds with the minimum. Helped squares never earn one, and no move or help takes one away.
 
-**The proofs stop** at the values in site/src/rules, hopping.stet and speech.stet. They don't cover
-what the page passes to those functions, or what it draws from their answers. They take as given
-which words a rule allows, and how much fuss it is. They say what the search finds, but not that it
-ends. The minimum is proved of `Topic.new`, which is the only way to make a Topic, so any other way
-that's added needs the same claims.
+**Where the proofs stop.** They're about the game's rules, in site/src/rules, hopping.stet and
+speech.stet.
+
+- They don't cover what the page tells the rules, such as what a tab showed or whether its telescope
+  is on, or what the page draws from their answers.
+- They don't cover keeping a player's progress. What a move does to a secret's squares, best score,
+  help and rosette is proved. That it starts from what was saved for that secret, and that the
+  result is saved and read back, is only tested.
+- They take as given which words a rule allows, and how much fuss it is.
+- They say what the search for a shortest lesson finds, but not that it ends. The minimum is proved
+  of `Topic.new`, the only way to make a Topic, so any other way that's added needs the same claims.
 
 **Only tested:**
 
@@ -188,7 +196,7 @@ that's added needs the same claims.
 - Which of his lines he says after what, and when "Put them back" is offered. Both are tried in two
   tabs, including one that misses the other's moves.
 - That a damaged lesson is told apart from the rest, which load as they were left. Fourteen kinds of
-  damage are tried.
+  damage are tried. Damage to a name in the save isn't, and goes unnoticed: see REVIEWS.md.
 - That no move shifts a word or changes the page's height, at fifteen widths. Nor do the telescope,
   the lists, "Helped" or a rosette, at five.
 - That a phone keeps its bar in view, "Rub out spares" included, and opens each lesson with a row of
