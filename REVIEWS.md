@@ -58,3 +58,53 @@ README.md names both of these gaps, so they aren't bugs.
   ANT. The first still shows the figures, and the second wins the rosette, with "All by yourself!".
 
 The cases in README.md's two open questions went as it says, and cost the player nothing.
+
+## 2027-01-09, a second look, at 13a2ef4
+
+One more bug, which takes a high-contrast theme to see. I found no wrong answer in any game. The
+code is as it was for the review above, and that review's bug is still there.
+
+### Tried
+
+All of this was on the released site, in Chromium, with phones and themes emulated.
+
+- All 3,776 secrets that can be made up, each opened on the page and taught by hints, beside a new
+  model. Phrases, labels, minimums, guesses, counts and dots all agreed with it. There were always
+  five different test words, and each game ended with three hats. None took over 0.5 s to open.
+- A save that holds all of those, whole and with one damaged. 2,100 clicks with no reload, and a
+  processor slowed six times. None was slow or lost anything more than the damaged secret.
+- 1,260 random steps by mouse, touch and Tab, at random scroll positions in 18 sizes of window. No
+  word shifted, and the focus was never hidden. The dialogs, lists and squares work by keyboard.
+- Serving from a folder, one with a space in its name too. Copying a link and opening it, with and
+  without the clipboard API. Blocked storage, quitting, a crash, and Back after another tab's win.
+- High contrast, reduced motion, larger default fonts, tooltips, and the names that a screen reader
+  gets. Tones play only while sound is on, though I didn't listen to them.
+
+### Bug: with a high-contrast theme, there are no yellow dots or blue marks
+
+**Input.** Turn on forced colors, as a contrast theme in Windows does. I emulated
+`forced-colors: active`, which is under Rendering in DevTools. In lesson 7, chalk MUFFIN and SOFA,
+and pick "if it has a U" in the list.
+
+**Right answer.** 21 words show a dot and 24 show a mark, in whatever colors, as they do without the
+theme. README.md says "A yellow dot means that he has that word wrong", and "blue marks go on the
+words that rule out all of those". Nothing else on the screen says which words those are.
+
+**What it did.** In both a dark and a light theme, no dot or mark could be seen, and nor could the
+dot beside "He has this word wrong". Each left only a nick in its word's border. So picking from the
+lists is of no use, and the player can't see which words he has wrong. In the light theme, the five
+test words were also near-white on white until he had passed them, and pale after that.
+
+### For the owner to decide
+
+- **Should a win outlast a crash of the browser?** In lesson 1, chalk BANANA, and ACORN 7 s later,
+  for three hats and a rosette. Kill the browser 20 s after that, and open it again. Only BANANA is
+  there, with no best score and no notice. Quitting in the usual way keeps the win. Browsers write
+  their storage late, which `stet doc PAGES.saving` warns of, and README.md doesn't mention.
+- **Should a square's tooltip cover the next control?** At 1280 by 800, chalk a word, and rest the
+  pointer on the first square. Its tooltip hides all of "Wash it all away". Move straight down to
+  that button, at any speed, and the tooltip stays and takes the first click. After a quick move,
+  the same happens to a square that's below another.
+
+Two tabs that move within 5 ms of each other can lose one of the moves, even in different lessons.
+At 20 ms apart none was lost, so a player is unlikely to meet that.
