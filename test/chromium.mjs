@@ -47,6 +47,16 @@ function connect(chromium) {
   };
 }
 
+// This runs in the page, and waits for the button to appear.
+async function pressButton(label) {
+  const labelOf = button => (button.querySelector(".word .sr-only") ?? button).textContent;
+  for (;;) {
+    const button = [...document.querySelectorAll("button")].find(it => labelOf(it) === label);
+    if (button) return button.click();
+    await new Promise(requestAnimationFrame);
+  }
+}
+
 // Calls `steps` with a tab, and cleans up after it. Chromium is stopped if that takes too long.
 export async function withTab(site, steps) {
   const program = findChromium();
@@ -80,7 +90,23 @@ export async function withTab(site, steps) {
       while (!(await run(url => location.href === url && document.readyState === "complete", url)));
     }
 
-    await steps({ send, run, visit });
+    // A theme is "dark" or "light", for high contrast, or else "none".
+    async function setScreen({ width, height, theme = "none" }) {
+      const features = [
+        { name: "forced-colors", value: theme === "none" ? "none" : "active" },
+        { name: "prefers-color-scheme", value: theme === "dark" ? "dark" : "light" },
+        { name: "prefers-reduced-motion", value: "reduce" },
+      ];
+
+      await send("Emulation.setEmulatedMedia", { features });
+      await send("Emulation.setDeviceMetricsOverride", { width, height, deviceScaleFactor: 1, mobile: false });
+    }
+
+    const press = async (...labels) => {
+      for (const label of labels) await run(pressButton, label);
+    };
+
+    await steps({ send, run, visit, setScreen, press });
   }
 
   try {

@@ -2,7 +2,6 @@
 // Looks for the yellow dots and blue marks in a picture of the built page, since a page test can't
 // see a color. It goes by the pixels alone, and not by which elements are there.
 import assert from "node:assert/strict";
-import { setTimeout as sleep } from "node:timers/promises";
 import { withTab } from "./chromium.mjs";
 
 // Lesson 7, after MUFFIN and SOFA: the mistakes of "if I could eat it", and of "if it has a U".
@@ -10,15 +9,6 @@ const yellow = `apple attic balloon banana bell cheese eel jam kitten noon onion
   pizza sausage soup spinach spoon toot turnip`.split(/\s+/);
 const blue = `attic balloon bell cactus drum eel egg emu iguana kitten noon octopus otter parrot
   puddle pup sausage soup spoon toot trumpet tuba turnip walrus`.split(/\s+/);
-
-// This runs in the page, and waits for the button to appear.
-async function press(label) {
-  for (;;) {
-    const button = [...document.querySelectorAll("button")].find(it => it.textContent === label);
-    if (button) return button.click();
-    await new Promise(requestAnimationFrame);
-  }
-}
 
 // This runs in the page, and gives the words that have a spot of each color in the picture.
 async function spotsIn(png) {
@@ -50,14 +40,14 @@ async function spotsIn(png) {
 }
 
 assert.deepEqual([yellow.length, blue.length], [21, 24]);
-await withTab(process.env.SITE, async ({ send, run, visit }) => {
+await withTab(process.env.SITE, async ({ send, run, visit, setScreen, press }) => {
   await visit("/?lesson=7");
-  for (const label of ["muffin", "sofa", "if it has a U"]) await run(press, label);
-  for (const width of [320, 768, 1280]) {
-    const screen = { width, height: 2000, deviceScaleFactor: 1, mobile: false };
-    await send("Emulation.setDeviceMetricsOverride", screen);
-    await sleep(500); // The words' colors take 200 ms to change.
-    const { data } = await send("Page.captureScreenshot");
-    assert.deepEqual({ width, ...(await run(spotsIn, data)) }, { width, yellow, blue });
+  await press("muffin", "sofa", "if it has a U");
+  for (const theme of ["none", "dark", "light"]) {
+    for (const width of [320, 340, 768, 1280]) {
+      await setScreen({ width, height: 2000, theme });
+      const { data } = await send("Page.captureScreenshot");
+      assert.deepEqual({ theme, width, ...(await run(spotsIn, data)) }, { theme, width, yellow, blue });
+    }
   }
 });
