@@ -109,6 +109,10 @@ switching the telescope or the list, or "Helped" or a rosette appearing.
 the window, with "Rub out spares" just above the telescope while that's on. "List" opens the list
 above them. At 340 by 640, each lesson opens with a row of words in view.
 
+**With a high-contrast theme,** the page takes the theme's colors, apart from the street, which
+keeps its night sky. A dot is still round and yellow, and a mark is still a blue diamond. They stand
+out by at least 3 to 1, and so do the words, figures, stars, squares, picks and hats.
+
 **What's kept.** Each secret has its own squares, best score and rosette, and is helped or not.
 
 - A save from before there were rosettes keeps its squares and hats, and starts unhelped, with none.
@@ -191,8 +195,9 @@ speech.stet.
 - That the blue marks are those of the picks that are listed.
 - That every hint and look through the telescope is counted as help, and that help, lists and picks
   leave the game on the page as it was. Games in two tabs are checked against the rules above.
-- That the dots and marks can be seen. test/dots.mjs finds them in a picture of the page, at three
-  widths.
+- That the dots, marks and telescope's figures can be seen, with no theme and with Chromium's dark
+  and light high-contrast ones. test/dots.mjs finds the yellow and the blue in pictures of the page.
+  test/contrast.mjs also checks that no text or drawing in a lesson fades in either theme.
 - Which of his lines he says after what, and when "Put them back" is offered. Both are tried in two
   tabs, including one that misses the other's moves.
 - That a damaged lesson is told apart from the rest, which load as they were left. Fourteen kinds of
@@ -212,7 +217,7 @@ speech.stet.
 words from the vocabulary. A link's secret is used only if it's about spelling, and allows some
 words and forbids others. The player is told if either is refused.
 
-No test listens to the sounds or watches the animations. The only colors that one sees are those of
+No test listens to the sounds or watches the animations. The only hues that one sees are those of
 the dots and marks: the test for green and pink reads the style sheets.
 
 ## Where things are

@@ -58,6 +58,11 @@ dialog h2 { color: var(--yellow-chalk) }
   :root { scroll-padding-top: 360px }
 }
 
+/* A theme leaves a pressed or current control's colors to the page, so each sheet gives it the theme's. */
+@media (forced-colors: active) {
+  :focus-visible { outline-color: CanvasText }
+}
+
 @media (prefers-reduced-motion: reduce) {
   *, ::before, ::after { animation: none !important; transition: none !important }
 }

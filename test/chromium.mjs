@@ -66,7 +66,7 @@ export async function withTab(site, steps) {
   const flags = ["--headless", "--no-sandbox", "--remote-debugging-pipe"];
   const chromium = spawn(program, [...flags, `--user-data-dir=${profile}`], {
     stdio: ["ignore", "ignore", "ignore", "pipe", "pipe"],
-    timeout: 120_000,
+    timeout: 300_000,
   });
   const exited = once(chromium, "exit");
   const command = connect(chromium);

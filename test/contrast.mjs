@@ -12,7 +12,8 @@ const kinds = [
   { selector: ".lettering, .faint-stars" },
   { selector: ".dot, .mark, .outline, .bright-star, .earned" },
   { selector: ".slab, .rosette" },
-  { selector: ".hinted", hiding: "outline: none !important; box-shadow: none !important" },
+  { selector: ".hinted", hiding: "box-shadow: none !important" },
+  { selector: ":focus-visible", hiding: "outline: none !important" },
   { selector: ".notebook li button", part: "::before" },
   { selector: "svg:not(.lane, .town, .stars, .chalk, .mark, .outline, .hats, .rosette), .figure" },
 ];
@@ -124,7 +125,8 @@ await withTab(process.env.SITE, async ({ send, run, visit, setScreen, press }) =
 
   await visit("/?lesson=1");
   await press("banana", "acorn");
-  await check("a win", ["earned", "rosette", "Next lesson"]);
+  await run(() => document.querySelector(".word[aria-pressed=true]").focus());
+  await check("a win", ["earned", "rosette", "Next lesson", `word "acorn"`]);
 
   await visit("/?lesson=7");
   await press("muffin");

@@ -28,3 +28,7 @@ button[aria-pressed="true"], button[aria-expanded="true"] { border-color: var(--
   .spares { grid-area: 1 / unfold / 2 / telescope; align-self: end; flex-direction: row; gap: 6px; height: 32px; margin-bottom: 4px }
   .aids:has(.spares) .hint { grid-column: count; align-self: center }
 }
+
+@media (forced-colors: active) {
+  button[aria-pressed="true"], button[aria-expanded="true"] { forced-color-adjust: none; border-color: Highlight; color: HighlightText; background: Highlight }
+}

@@ -69,3 +69,8 @@
   .caption-word:first-child:not(:only-child) { translate: 0 }
   .caption-word + .caption-word { translate: 0 17px }
 }
+
+@media (forced-colors: active) {
+  .lane :global(.lettering) { stroke-width: 2.4 }
+  .puddle { fill: #1d3f70 }
+}

@@ -46,3 +46,7 @@ nav a[aria-current] { border-color: var(--yellow-chalk); color: var(--yellow-cha
   .masthead { padding-block: 2px 4px }
   nav a, .tools button { height: 32px; min-height: 0 }
 }
+
+@media (forced-colors: active) {
+  nav a[aria-current] { border-color: Highlight; color: HighlightText; background: Highlight }
+}

@@ -48,3 +48,10 @@ button[aria-pressed="true"]::before { background: var(--blue-chalk) }
   .more { position: sticky; bottom: 0; background: var(--night) }
   .note { margin-top: 2px; font-size: 12px; line-height: 1.2 }
 }
+
+@media (forced-colors: active) {
+  button[aria-pressed="true"] { color: HighlightText; background: Highlight }
+  button[aria-pressed="true"]::before { border-color: currentColor; background: currentColor }
+  button[aria-pressed="true"] small { color: inherit }
+  .notebook :global(:is(button, [role="tab"]):focus-visible) { outline-color: currentColor; outline-offset: -4px }
+}

@@ -36,3 +36,7 @@ strong { display: block; font-size: 16px }
   p { font-size: 13px }
   strong { font-size: 14px }
 }
+
+@media (forced-colors: active) {
+  .hats path, .hats .earned { fill: currentColor }
+}

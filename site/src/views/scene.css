@@ -111,3 +111,9 @@
 @media (max-width: 760px) and (min-height: 620px) {
   :global(html) { --scene-room: calc(var(--speech-room) + 8px + (min(100vw, 520px) - 24px) * .379) }
 }
+
+/* The street is a picture, and brings its own night to stand out against. */
+@media (forced-colors: active) {
+  .scene { forced-color-adjust: none; border-color: CanvasText }
+  .bubble { forced-color-adjust: auto; outline: 1px solid }
+}

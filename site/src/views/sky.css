@@ -47,3 +47,8 @@
 @media (max-width: 760px) {
   .town { width: 223%; scale: .45 }
 }
+
+/* A star that's thinner than a pixel, as on a phone, would be too faint. */
+@media (forced-colors: active) {
+  .faint-stars, .faint-stars.crowded { stroke-width: 2; opacity: 1; vector-effect: non-scaling-stroke }
+}

@@ -64,3 +64,9 @@ li { position: relative; display: grid; grid-area: calc(9 - var(--row)) / var(--
   .court > button { height: 24px; min-height: 0 }
   .square-number { font-size: 16px }
 }
+
+@media (forced-colors: active) {
+  .outline { stroke: CanvasText; opacity: 1 }
+  .square-number { opacity: 1 }
+  .sighted :global(.mark) { color: inherit }
+}

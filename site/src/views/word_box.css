@@ -59,3 +59,16 @@ h3 {
   .word { height: 40px }
   .sighting { bottom: 1px }
 }
+
+/* Each word has a border here, which the dots keep clear of. Mixed with the theme's ink, they stay
+   yellow and blue, and are dark enough for a light theme. */
+@media (forced-colors: active) {
+  .word[aria-pressed="true"] { color: Canvas; background: CanvasText }
+  .word.hinted { forced-color-adjust: none; box-shadow: 0 0 0 1px Canvas, 0 0 0 4px Highlight }
+  .word.hinted:not([aria-pressed="true"]) { border-color: CanvasText; color: CanvasText; background: Canvas }
+  .word .sighting { color: inherit }
+  .dot { forced-color-adjust: none; width: 7px; height: 7px }
+  .dot.mistaken { background: color-mix(in srgb, gold 55%, CanvasText) }
+  .word .dot { top: 1px; right: 1px }
+  .word .dot.studied { right: 2px; bottom: 2px; background: color-mix(in srgb, dodgerblue 70%, CanvasText) }
+}
