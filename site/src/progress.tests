@@ -1,5 +1,5 @@
 import test_tabs { BrowserTab, css, open_blank_tab, open_tab, wait }
-import ./helpers { chalk, classic, guess, squares }
+import ./helpers { chalk, classic, damaged_lesson_notice, damaged_save_notice, guess, squares }
 import ./rules/words { Word }
 
 with test_tabs
@@ -66,9 +66,6 @@ test "a save can fill the twelve squares, but can't overfill them" {
   tab.reload()
   expect tab.texts(css(".word[aria-pressed=true]")).size == expected
 }
-
-const damaged_save_notice = "Your saved lessons are smudged, so you're starting afresh."
-const damaged_lesson_notice = "Part of your save was smudged. The rest is as you left it."
 
 test "a damaged lesson costs only its own squares and best score, and the player is told" {
   tab = open_tab("/?lesson=2")
