@@ -119,10 +119,15 @@ out by at least 3 to 1, and so do the words, figures, stars, squares, picks and 
 - A readable best score or rosette is taken on trust. Whoever edits one cheats only themselves.
 - A made-up secret that's worded like a lesson is that lesson's secret, and shares all that's kept.
 - A made-up secret is found again by its address.
+- A save from any earlier version loads whole, with no notice.
 - If one saved lesson or made-up secret is damaged, or is there twice, only what's kept for it
   goes. The player is told on each visit, until a move or some help writes the save again.
 - If a save can't be split into lessons at all, the player is told, and starts afresh.
 - A page that's open when the damage is done goes on with what it had, and its next move saves it.
+- A name that no version of the page has written is damage like any other. One that stands beside
+  whole lessons costs nothing, but the player is still told.
+- Damage that leaves a believable save can't be noticed, as when one secret's name turns into
+  another's.
 
 **Proved,** for every secret and every choice of examples:
 
@@ -201,7 +206,8 @@ speech.stet.
 - Which of his lines he says after what, and when "Put them back" is offered. Both are tried in two
   tabs, including one that misses the other's moves.
 - That a damaged lesson is told apart from the rest, which load as they were left. Fourteen kinds of
-  damage are tried. Damage to a name in the save isn't, and goes unnoticed: see REVIEWS.md.
+  damage are tried, and each name in a save is misspelled at each letter. What each earlier version
+  wrote is loaded for all 3,776 secrets.
 - That no move shifts a word or changes the page's height, at fifteen widths. Nor do the telescope,
   the lists, "Helped" or a rosette, at five.
 - That a phone keeps its bar in view, "Rub out spares" included, and opens each lesson with a row of
@@ -213,9 +219,9 @@ speech.stet.
 - That there are five test words. Also the squares' tallies, the stars, saving, links, and the rest
   of what the page says.
 
-**Checked at run time:** a saved lesson is used only if its squares hold at most twelve different
-words from the vocabulary. A link's secret is used only if it's about spelling, and allows some
-words and forbids others. The player is told if either is refused.
+**Checked at run time:** a saved lesson is used only if it has no unknown name, and its squares hold
+at most twelve different words from the vocabulary. A link's secret is used only if it's about
+spelling, and allows some words and forbids others. The player is told if either is refused.
 
 No test listens to the sounds or watches the animations. The only hues that one sees are those of
 the dots and marks: the test for green and pink reads the style sheets.

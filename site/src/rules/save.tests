@@ -4,10 +4,10 @@ import ./syllabus { syllabus }
 import ./visitor { every_rule }
 
 test "a damaged save is split where JSON says, however it's spaced or quoted" {
-  save = read_save(` { "slates" : { "a" : "},\"" , "b" : { "best" : 2 } } , "more" : 1 } `)
+  save = read_save(` { "slates" : { "even" : "},\"" , "long" : { "best" : 2 } } , "more" : 1 } `)
     else panic("it should be split")
-  expect save.slates.keys() == ["b"] and save.slates.get("b")?.best == 2
-  expect save.smudged == Set.of(["a"])
+  expect save.slates.keys() == ["long"] and save.slates.get("long")?.best == 2
+  expect save.smudged == Set.of(["even", "more"])
 }
 
 fn every_secrets_code() -> List<Text> { every_rule().filter(is_playable).map(rule => rule.code()) }
