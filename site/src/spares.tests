@@ -94,6 +94,35 @@ test "when two words are spare only because of each other, one stays, and so doe
   expect squares(tab) == ["banana", "acorn"] and hats(tab) == 3 and tab.is_disabled(button)
 }
 
+test "a press takes as many spares as can go together, and so costs no hat" {
+  tab = open_tab(classic)
+  chalk(tab, "snail spoon soup kettle frog parrot bell")
+  tab.click("Telescope")
+  tab.click(button)
+  expect squares(tab) == ["kettle", "frog", "parrot", "bell"]
+  expect tab.texts(css(".tally")) == ["+13", "+16", "+19", "+36"]
+  expect hats(tab) == 3 and tab.has_text(css(".best"), "best: 4 words")
+  expect tab.is_visible("Helped") and tab.count(css(".rosette")) == 0
+}
+
+test "of two equal choices, it takes the one that rubs out the last word on which they differ" {
+  tab = open_tab("/?lesson=1")
+  chalk(tab, "window engine bee ant trumpet onion")
+  tab.click("Telescope")
+  tab.click(button)
+  expect squares(tab) == ["bee", "ant"] and hats(tab) == 3
+}
+
+test "it takes as many as it can before a success too" {
+  tab = open_tab("/?lesson=2")
+  chalk(tab, "acorn snail tuba toad goose otter")
+  expect stars_left(tab) == "1"
+  tab.click("Telescope")
+  tab.click(button)
+  expect squares(tab) == ["tuba", "toad", "goose"] and stars_left(tab) == "1"
+  expect not tab.has_text(css(".secret h2"), "Your best")
+}
+
 test "a tab that has missed a move takes only words that it showed as spare, and that still are" {
   (missed, kept, has_spares) = each(
     ("acorn", "banana apple", false),
