@@ -81,11 +81,18 @@ pub fn PlainVisitor.figure(self, chalked: [Word], word: Word) -> Text {
   }
 }
 
-// What's left once the last word that shows "spare" has been rubbed out, for as long as there is
-// one.
+// What "Rub out spares" should leave, which is found by trying every choice of the words that show
+// "spare". A choice has a bit for each that goes, so the larger of two has the last that differs.
 pub fn PlainVisitor.tidied(self, chalked: [Word]) -> List<Word> {
-  spare = chalked.last_where(word => @figure(chalked, word) == "spare") else return chalked
-  @tidied(chalked.filter(word => word != spare))
+  spares = chalked.filter(word => @figure(chalked, word) == "spare")
+  stars = @misunderstandings_left(chalked)
+  var best: List<Word> = chalked
+  for choice in 0..(1 << spares.size) {
+    kept = chalked.filter(word => not (spares.find(word) is some(at) and ((choice >> at) & 1) == 1))
+    if kept.size <= best.size and @misunderstandings_left(kept) == stars { best = kept }
+  }
+
+  best
 }
 
 // Tries every choice of one word, then of two, and so on.

@@ -30,6 +30,14 @@ pub fn without_spares(court: Court, shown: [Word], all: [Misunderstanding]) -> C
 
   // No star comes back.
   claim every it in all { it.survives(result.words) == it.survives(court.words) }
+
+  // No other choice that does all that is better.
+  claim every rival: List<Word> {
+    if is_safe_choice(rival, court.words, shown, all) {
+      is_as_good(result.words, rival, court.words)
+    }
+  }
+
   claim never panics
 
   var tidied = court
@@ -48,6 +56,30 @@ pub fn without_spares(court: Court, shown: [Word], all: [Misunderstanding]) -> C
   }
 
   tidied
+}
+
+// Keeping just these of the chalked words takes only some of `shown`, and brings back no star.
+spec fn is_safe_choice(
+  kept: [Word],
+  chalked: [Word],
+  shown: [Word],
+  all: [Misunderstanding],
+) -> Bool {
+  (every word in chalked { kept.has(word) or shown.has(word) }) and every it in all {
+    it.survives(chalked.filter(word => kept.has(word))) == it.survives(chalked)
+  }
+}
+
+// It leaves fewer of the chalked words. Or it leaves as many, and rubs out the last on which the
+// two differ, if there is one.
+spec fn is_as_good(kept: [Word], rival: [Word], chalked: [Word]) -> Bool {
+  rival_size = chalked.count(word => rival.has(word))
+  kept.size < rival_size
+    or (kept.size == rival_size and every at, word in chalked {
+      if kept.has(word) and not rival.has(word) {
+        any later in at + 1..chalked.size { kept.has(chalked[later]) != rival.has(chalked[later]) }
+      }
+    })
 }
 
 // It's chalked, and whatever it rules out, another chalked word rules out too.

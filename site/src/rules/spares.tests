@@ -1,6 +1,8 @@
+import random
 import ./misunderstandings { misunderstandings_of }
 import ./plain_game { PlainVisitor }
 import ./rule { Rule, has }
+import ./syllabus { syllabus }
 
 fn court_of(words: [Word]) -> Court {
   var court = Court()
@@ -41,5 +43,18 @@ test "a press leaves what a plain player would, and a plain visitor is none the 
     } else {
       expect plain.figure(chalked, word) == "spare"
     }
+  }
+}
+
+// Generated lists are mostly too short to leave a choice of spares.
+test "in crowded squares too, a press leaves what a plain player would" {
+  set_time_limit(120s)
+  at = each(0..syllabus.size)
+  (secret, plain) = (syllabus[at].secret, PlainVisitor(syllabus[at].secret.phrase()))
+  var dice = random.new(at)
+  for count in 5..=12 {
+    var words: List<Word> = Word.all
+    dice.shuffle(edit words)
+    expect after_a_press(secret, words[..count]) == plain.tidied(words[..count])
   }
 }
