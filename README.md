@@ -26,15 +26,6 @@ build.
     stet prove           # proves the claims
     stet release         # writes the site to site/dist
 
-## Two questions about "Rub out spares"
-
-- **Should words that are spare only because of each other all go?** After BANANA, ACORN and APPLE,
-  the last two both show "spare", but without both he'd unlearn the lesson. None of the ticket's
-  cases has such words. The page brings back no star, so APPLE goes and ACORN stays.
-- **What if a frozen tab presses it, and has missed a spare word that another tab chalked?** The
-  ticket has a press leave no spare, and take only words that showed "spare", and here it can't do
-  both. The page leaves that word, and shows it as spare for the next press.
-
 ## The rules that it keeps
 
 A *rule* allows everything, or nothing, or asks for one or two of 26 features or their opposites,
@@ -71,10 +62,11 @@ reloads.
 **"Rub out spares"** is shown only while that tab's telescope is on, and is disabled when no chalked
 word is spare.
 
-- A press goes through the words that showed "spare", from the last square to the first, and rubs
-  out each that's still spare in its turn. The others close up in their order, and none is spare.
-- So it brings back no star, and never changes his guess or undoes a success. It doesn't search for
-  the choice of spares that would leave the fewest words.
+- A press takes as many of the words that showed "spare" as can go together without bringing back a
+  star. So it never changes his guess or undoes a success. The others close up in their order.
+- Between equal choices, it takes the one that rubs out the last square on which they differ.
+- It leaves no word spare, unless its tab has missed another's move. A word that the tab didn't show
+  as spare then stays for the next press.
 - It's one move, which is saved and scored as a rub-out is, and doesn't offer "Put them back".
 - The telescope stays on, and takes the keyboard's focus.
 
@@ -157,8 +149,9 @@ out by at least 3 to 1, and so do the words, figures, stars, squares, picks and 
 - Chalking or rubbing out a word changes the count of misunderstandings by exactly the number that
   the telescope finds for it. Writing that as "−119" or "spare" is only tested.
 - "Rub out spares" takes only words that showed "spare", adds none, and keeps the others' order. It
-  brings back no star and undoes no success. It leaves no word spare, unless its tab has missed
-  another's move. Which words stay when there's a choice, and that his guess stays, are only tested.
+  brings back no star and undoes no success. No other choice of those words does that with fewer
+  left, and a tie goes by the last square that differs. It leaves no word spare, unless its tab has
+  missed another's move. That his guess stays is only tested.
 - "Hardest to rule out" lists four of the misunderstandings that are left, or as many as there are.
   The hardest is first, and none that's left out is harder. That none is listed twice, the number of
   words beside each, and the order of ties are only tested.

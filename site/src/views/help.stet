@@ -42,7 +42,7 @@ pub view Help(on.close) {
     </p>
     <p>
       "With the telescope on, “Rub out spares” clears your squares of spare words in one press. If "
-      "words are spare only because of each other, it keeps enough of them that no star comes back."
+      "words are spare only because of each other, it takes as many as it can with no star coming back."
     </p>
     <h3>"The rosette"</h3>
     <p>
