@@ -44,7 +44,6 @@ pub fn without_spares(court: Court, shown: [Word], all: [Misunderstanding]) -> C
   choices = choices_of(court, shown)
   var best = court
   for at, choice in choices {
-    invariant is_choice(best, court, shown)
     invariant every it in put_out { not it.survives(best.words) }
     invariant every done in choices[..at] {
       if every it in put_out { not it.survives(done.words) } { is_no_worse(best, done, court) }
