@@ -57,63 +57,75 @@ async function pressButton(label) {
   }
 }
 
-// Calls `steps` with a tab, and cleans up after it. Chromium is stopped if that takes too long.
-export async function withTab(site, steps) {
+async function openTab(command, origin) {
+  const { targetId } = await command("Target.createTarget", { url: "about:blank" });
+  const { sessionId } = await command("Target.attachToTarget", { targetId, flatten: true });
+  const send = (method, params) => command(method, params, sessionId);
+
+  // Runs a function in the page.
+  async function run(code, ...values) {
+    const expression = `(${code})(...${JSON.stringify(values)})`;
+    const reply = await send("Runtime.evaluate", { expression, awaitPromise: true, returnByValue: true });
+    if (reply.exceptionDetails) throw new Error(reply.exceptionDetails.exception.description);
+    return reply.result.value;
+  }
+
+  async function visit(path) {
+    const url = origin + path;
+    await send("Page.navigate", { url });
+    while (!(await run(url => location.href === url && document.readyState === "complete", url)));
+  }
+
+  // A theme is "dark" or "light", for high contrast, or else "none".
+  async function setScreen({ width, height, theme = "none" }) {
+    const features = [
+      { name: "forced-colors", value: theme === "none" ? "none" : "active" },
+      { name: "prefers-color-scheme", value: theme === "dark" ? "dark" : "light" },
+      { name: "prefers-reduced-motion", value: "reduce" },
+    ];
+
+    await send("Emulation.setEmulatedMedia", { features });
+    await send("Emulation.setDeviceMetricsOverride", { width, height, deviceScaleFactor: 1, mobile: false });
+  }
+
+  const press = async (...labels) => {
+    for (const label of labels) await run(pressButton, label);
+  };
+
+  return { send, run, visit, setScreen, press };
+}
+
+// Calls each of `sessions` in turn with a tab, and cleans up after them. They share a profile, and
+// between them Chromium is killed, as in a crash. It's also stopped if one takes too long.
+export async function withTab(site, ...sessions) {
   const program = findChromium();
   const [server, profile] = [await serve(site), await mkdtemp(join(tmpdir(), "hopscotch-"))];
 
-  // Its sandbox won't start in a container, and it opens nothing but our own page.
-  const flags = ["--headless", "--no-sandbox", "--remote-debugging-pipe"];
-  const chromium = spawn(program, [...flags, `--user-data-dir=${profile}`], {
-    stdio: ["ignore", "ignore", "ignore", "pipe", "pipe"],
-    timeout: 300_000,
-  });
-  const exited = once(chromium, "exit");
-  const command = connect(chromium);
-
-  async function play() {
-    const { targetId } = await command("Target.createTarget", { url: "about:blank" });
-    const { sessionId } = await command("Target.attachToTarget", { targetId, flatten: true });
-    const send = (method, params) => command(method, params, sessionId);
-
-    // Runs a function in the page.
-    async function run(code, ...values) {
-      const expression = `(${code})(...${JSON.stringify(values)})`;
-      const reply = await send("Runtime.evaluate", { expression, awaitPromise: true, returnByValue: true });
-      if (reply.exceptionDetails) throw new Error(reply.exceptionDetails.exception.description);
-      return reply.result.value;
+  async function runSession(steps, isLast) {
+    // Its sandbox won't start in a container, and it opens nothing but our own page. It has a group
+    // of processes to itself, so that they can all be killed at once.
+    const flags = ["--headless", "--no-sandbox", "--remote-debugging-pipe"];
+    const chromium = spawn(program, [...flags, `--user-data-dir=${profile}`], {
+      stdio: ["ignore", "ignore", "ignore", "pipe", "pipe"],
+      detached: true,
+      timeout: 300_000,
+    });
+    const exited = once(chromium, "exit");
+    const command = connect(chromium);
+    const played = openTab(command, `http://127.0.0.1:${server.address().port}`).then(steps);
+    let isKilled = false;
+    try {
+      await Promise.race([played, exited.then(() => Promise.reject(new Error("Chromium stopped")))]);
+      if (!isLast) isKilled = process.kill(-chromium.pid, "SIGKILL");
+    } finally {
+      if (!isKilled) command("Browser.close");
+      await exited;
     }
-
-    async function visit(path) {
-      const url = `http://127.0.0.1:${server.address().port}${path}`;
-      await send("Page.navigate", { url });
-      while (!(await run(url => location.href === url && document.readyState === "complete", url)));
-    }
-
-    // A theme is "dark" or "light", for high contrast, or else "none".
-    async function setScreen({ width, height, theme = "none" }) {
-      const features = [
-        { name: "forced-colors", value: theme === "none" ? "none" : "active" },
-        { name: "prefers-color-scheme", value: theme === "dark" ? "dark" : "light" },
-        { name: "prefers-reduced-motion", value: "reduce" },
-      ];
-
-      await send("Emulation.setEmulatedMedia", { features });
-      await send("Emulation.setDeviceMetricsOverride", { width, height, deviceScaleFactor: 1, mobile: false });
-    }
-
-    const press = async (...labels) => {
-      for (const label of labels) await run(pressButton, label);
-    };
-
-    await steps({ send, run, visit, setScreen, press });
   }
 
   try {
-    await Promise.race([play(), exited.then(() => Promise.reject(new Error("Chromium stopped")))]);
+    for (const [at, steps] of sessions.entries()) await runSession(steps, at === sessions.length - 1);
   } finally {
-    command("Browser.close");
-    await exited;
     server.close();
     await rm(profile, { recursive: true, force: true, maxRetries: 5 });
   }
