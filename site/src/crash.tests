@@ -1,0 +1,79 @@
+// A crash of the browser, which is acted out here. test/crash.mjs has a real one.
+import random
+import test_tabs { BrowserTab, TabStorageArea, css, open_blank_tab, wait }
+import ./helpers { chalk, squares }
+
+with test_tabs
+
+type Texts = List<(TabStorageArea, Text, Text)>
+
+fn texts_in(tab: BrowserTab) -> Texts {
+  [TabStorageArea.local, :unsent].flat_map(area => {
+    tab.stored_keys(area)
+      .map(key => (area, Text(key), tab.stored(area, key) else panic("it's listed")))
+  })
+}
+
+// The browser comes back with the texts that it had written to disk, which may be a minute old.
+fn open_after_a_crash(on_disk: Texts, address: Str, browser: Str) -> BrowserTab {
+  tab = open_blank_tab(browser: browser)
+  for (area, key, text) in on_disk { tab.store(area, key, text) }
+  tab.visit(address)
+  tab
+}
+
+// A moment later, Stet puts back the newest of those in :unsent, unless the page has written there.
+fn put_back_unsent(tab: BrowserTab, on_disk: Texts, newest: Texts) {
+  wait(500ms)
+  if texts_in(tab).any(it => it.0 == :unsent and not on_disk.has(it)) { return }
+  for (area, key, text) in newest {
+    if area == :unsent { tab.store(area, key, text) }
+  }
+
+  wait(100ms)
+}
+
+fn progress_in(tab: BrowserTab) -> List<Text> {
+  counts = "{tab.count(css("nav .earned"))} hats, {tab.count(css(".rosette"))} rosettes"
+  squares(tab) + tab.texts(css(".best, .helped, .toast")) + [counts]
+}
+
+const older_save = `{"slates":{"double":{"court":{"words":["wig"]},"best":5}}}`
+const controls: List<Text> = ["banana", "acorn", "sofa", "wig", "Telescope", "Wash it all away"]
+
+test "whatever has been shown for five seconds outlasts a crash, however old the disk's texts are" {
+  set_time_limit(120s)
+  (address, save) = each<(Str, Str?)>(("/?lesson=1", none), ("/?secret=vowel_last", older_save))
+  var dice = random.new(each(1, 2))
+  tabs = [open_blank_tab(), open_blank_tab()]
+  var history: List<Texts> = [[]]
+  tabs[0].store(:local, "hopscotch", save)
+  for tab in tabs { tab.visit(address) }
+  for step in 0..8 {
+    history.push(texts_in(tabs[0]))
+    (tab, control) = (tabs[dice.below(2)], controls[dice.below(controls.size)])
+    if step > 0 and tab.is_visible(control) and tab.is_enabled(control) { tab.click(control) }
+    wait(5s)
+
+    on_disk = history[dice.below(history.size)]
+    reopened = open_after_a_crash(on_disk, address, "after step {step}")
+    put_back_unsent(reopened, on_disk, texts_in(tab))
+    expect progress_in(reopened) == progress_in(tab)
+    reopened.reload()
+    expect progress_in(reopened) == progress_in(tab)
+    reopened.close()
+  }
+}
+
+test "a move that's made before a crash's losses have come back doesn't keep them away" {
+  tab = open_after_a_crash([], "/?lesson=1", "before")
+  chalk(tab, "banana")
+  wait(7s)
+  on_disk = texts_in(tab)
+  chalk(tab, "acorn")
+  wait(5s)
+  reopened = open_after_a_crash(on_disk, "/?lesson=1", "after")
+  chalk(reopened, "wig")
+  put_back_unsent(reopened, on_disk, texts_in(tab))
+  expect progress_in(reopened) == progress_in(tab)
+}
