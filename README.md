@@ -111,6 +111,9 @@ out by at least 3 to 1, and so do the words, figures, stars, squares, picks and 
 - A readable best score or rosette is taken on trust. Whoever edits one cheats only themselves.
 - A made-up secret that's worded like a lesson is that lesson's secret, and shares all that's kept.
 - A made-up secret is found again by its address.
+- Whatever the page has shown of that for five seconds outlasts a crash of the browser. It comes back
+  a moment after the page opens, in place of any move that was made in that moment.
+- If two tabs move within a few milliseconds, one of the moves may be lost.
 - A save from any earlier version loads whole, with no notice.
 - If one saved lesson or made-up secret is damaged, or is there twice, only what's kept for it
   goes. The player is told on each visit, until a move or some help writes the save again.
@@ -201,6 +204,8 @@ speech.stet.
 - That a damaged lesson is told apart from the rest, which load as they were left. Fourteen kinds of
   damage are tried, and each name in a save is misspelled at each letter. What each earlier version
   wrote is loaded for all 3,776 secrets.
+- That progress outlasts a crash. test/crash.mjs kills Chromium after a win, and a crash is acted out
+  after each step of some games in two tabs. No test cuts the power.
 - That no move shifts a word or changes the page's height, at fifteen widths. Nor do the telescope,
   the lists, "Helped" or a rosette, at five.
 - That a phone keeps its bar in view, "Rub out spares" included, and opens each lesson with a row of
@@ -228,6 +233,7 @@ the dots and marks: the test for green and pink reads the style sheets.
 | rules/english.tests, rules/plain_game.tests, views/handwriting.tests | The tests' own ways to read a phrase, play the game and read chalk. Keep them apart from the code that they check. |
 | views/ | The drawings and controls, each with its style sheet. classroom.stet puts a lesson together. |
 | app.stet, progress.stet | Which lesson the address names, and what the browser keeps. rules/save.stet reads it back. |
+| backup.stet | The copy of the save that outlasts a crash |
 | hopping.stet, speech.stet, remarks.stet, sound.stet | How the visitor moves, talks and sounds |
 
 The page uses Stet's look, icons, dialogs, toasts and tooltips, and its tabs for the two lists. The

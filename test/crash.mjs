@@ -31,4 +31,8 @@ async function expectTheWin({ visit, run }) {
   assert.deepEqual(await run(shown), win);
 }
 
-await Promise.all([5, 20].map(seconds => withTab(process.env.SITE, tab => winAndWait(tab, seconds), expectTheWin)));
+// In the second of these, it crashes again soon after the win has come back.
+await Promise.all([
+  withTab(process.env.SITE, tab => winAndWait(tab, 20), expectTheWin),
+  withTab(process.env.SITE, tab => winAndWait(tab, 5), expectTheWin, expectTheWin),
+]);

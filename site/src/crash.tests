@@ -1,6 +1,6 @@
 // A crash of the browser, which is acted out here. test/crash.mjs has a real one.
 import random
-import test_tabs { BrowserTab, TabStorageArea, css, open_blank_tab, wait }
+import test_tabs { BrowserTab, TabStorageArea, css, open_blank_tab, open_tab, wait }
 import ./helpers { chalk, squares }
 
 with test_tabs
@@ -16,9 +16,10 @@ fn texts_in(tab: BrowserTab) -> Texts {
 
 // The browser comes back with the texts that it had written to disk, which may be a minute old.
 fn open_after_a_crash(on_disk: Texts, address: Str, browser: Str) -> BrowserTab {
-  tab = open_blank_tab(browser: browser)
-  for (area, key, text) in on_disk { tab.store(area, key, text) }
-  tab.visit(address)
+  // A test can reach :unsent only through a page that's open.
+  tab = open_tab(address, browser: browser)
+  for (area, key, text) in on_disk { tab.store(area, key, text, is_heard: false) }
+  tab.reload()
   tab
 }
 
@@ -66,7 +67,7 @@ test "whatever has been shown for five seconds outlasts a crash, however old the
 }
 
 test "a move that's made before a crash's losses have come back doesn't keep them away" {
-  tab = open_after_a_crash([], "/?lesson=1", "before")
+  tab = open_tab("/?lesson=1")
   chalk(tab, "banana")
   wait(7s)
   on_disk = texts_in(tab)
@@ -76,4 +77,31 @@ test "a move that's made before a crash's losses have come back doesn't keep the
   chalk(reopened, "wig")
   put_back_unsent(reopened, on_disk, texts_in(tab))
   expect progress_in(reopened) == progress_in(tab)
+}
+
+test "a backup never undoes a later move, even one by an earlier version or with its count damaged" {
+  tab = open_tab("/?lesson=2")
+  chalk(tab, "sofa")
+  wait(5s)
+  tab.close()
+  later = open_blank_tab()
+  later.store(:local, "hopscotch", older_save)
+  if each(false, true) { later.store(:local, "hopscotch-backup-count", "smudge") }
+  later.visit("/?lesson=2")
+  wait(5s)
+  later.reload()
+  expect squares(later) == ["wig"] and later.count(css(".toast")) == 0
+}
+
+test "two tabs that move in quick turns lose nothing to each other's backups" {
+  tabs = [open_tab("/?lesson=2"), open_tab("/?lesson=2")]
+  words = "ant bee bib eel egg emu ewe jam owl pie pup wig".words().list()
+  pause = each(100ms, 1s, 2s)
+  for at, word in words {
+    tabs[at % 2].click(word)
+    wait(pause)
+  }
+
+  wait(5s)
+  for tab in tabs { expect squares(tab).join(" ") == words.join(" ") }
 }

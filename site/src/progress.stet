@@ -1,5 +1,6 @@
 // The player's squares and best scores, which the browser keeps.
 import storage
+import ./backup { save_key }
 import ./rules/rule { Rule }
 import ./rules/save { Progress, read_save }
 import ./rules/slate { Move, Slate }
@@ -8,7 +9,7 @@ import ./rules/topic { Topic }
 import ./rules/turn { Turn }
 
 live saved =
-  storage.slot("hopscotch", Progress {}, from_text: read_save, on.outside_change: catch_up())
+  storage.slot(save_key, Progress {}, from_text: read_save, on.outside_change: catch_up())
 
 // This is the save, except that a slate that's smudged while the page is open stays as it was.
 var known = @saved.value
@@ -17,6 +18,7 @@ fn catch_up() {
   var newest = @saved.value
   newest.mend(@known)
   @known = newest
+  backup.back_up()
 }
 
 // The save couldn't be split into lessons when the page loaded, so none of it is used.

@@ -1,0 +1,53 @@
+// A browser that's killed can lose a minute of :local, but not of :unsent. The save stays in :local,
+// where every version of the page looks for it, and this keeps a backup of its text in :unsent.
+import json { Json }
+import storage
+
+pub const save_key = "hopscotch"
+
+// What a crash took comes back a moment after the page opens, and a backup that was made before
+// then would take its place. This also leaves time to reach the disk within five seconds.
+const delay = 2s
+
+data Backup { number: u32 = 0, text: Text = "" }
+Backup is Json
+
+live latest = storage.slot(
+  "hopscotch-backup",
+  Backup {},
+  area: :unsent,
+  shows_notice: false,
+  on.outside_change: recover(),
+)
+
+// This is kept beside the save, so a crash sets them back together. That's how a crash is told from
+// damage, or from another tab's move.
+live count = storage.slot("hopscotch-backup-count", u32(0), shows_notice: false)
+
+task back_up_on_opening {
+  recover()
+  back_up()
+}
+
+// Call this whenever the save has changed.
+pub action back_up() {
+  skip if running
+
+  await sleep(delay)
+  text = Storage.get(:local, save_key) else return
+  if text == @latest.value.text { return }
+
+  // The count goes first, or another tab could take the backup for one that a crash had left.
+  @count.read_again()
+  number = @count.value +% 1
+  @count.set(number)
+  if not @count.has_failed { @latest.set(Backup { number, text }) }
+}
+
+// Puts the backup in the save's place, if a crash has set the save back.
+fn recover() {
+  @count.read_again()
+  Backup { number, text } = @latest.value
+  if @count.is_unreadable or number <= @count.value { return }
+  if Storage.set(:local, save_key, text) { @count.set(number) }
+}
