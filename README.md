@@ -101,6 +101,8 @@ switching the telescope or the list, or "Helped" or a rosette appearing.
 the window, with "Rub out spares" just above the telescope while that's on. "List" opens the list
 above them. At 340 by 640, each lesson opens with a row of words in view.
 
+**A tooltip** never takes a click, and goes as soon as the pointer reaches another control.
+
 **With a high-contrast theme,** the page takes the theme's colors, apart from the street, which
 keeps its night sky. A dot is still round and yellow, and a mark is still a blue diamond. They stand
 out by at least 3 to 1, and so do the words, figures, stars, squares, picks and hats.
@@ -210,6 +212,7 @@ speech.stet.
   the lists, "Helped" or a rosette, at five.
 - That a phone keeps its bar in view, "Rub out spares" included, and opens each lesson with a row of
   words. At 340 by 640 there are 10 px to spare in DejaVu Sans, so a wider font could use them up.
+- That no tooltip hides the control under the pointer. test/tooltips.mjs tries each, at four widths.
 - That the bubble's tail reaches him, and that the captions are large enough on a phone.
 - That the square or word with the keyboard's focus is never hidden, at six sizes of window.
 - That the chalk spells each word, and that a tick means allowed. The tests read the strokes back,

@@ -33,6 +33,11 @@ body { margin: 0 }
 dialog { background: #1c1f3d }
 dialog h2 { color: var(--yellow-chalk) }
 
+/* A tooltip lets the pointer through, and gives way as soon as that reaches a control which it doesn't
+   describe. A pointer that's only been left on one doesn't hide the keyboard's tooltips. */
+.tooltip { pointer-events: none }
+.pointing:has(:is(a, button):not([aria-describedby]):hover) .tooltip { visibility: hidden }
+
 .allowed { --tone: var(--green-chalk) }
 .forbidden { --tone: var(--pink-chalk) }
 

@@ -14,13 +14,17 @@ function addProbe() {
   const tooltip = () => [...document.querySelectorAll("[role=tooltip]")]
     .find(it => it.checkVisibility({ opacityProperty: true, visibilityProperty: true }));
 
-  // The middle of what the tooltip hides of a control, if that's more than a sliver.
+  // The middle of what the tooltip hides of a control, if that's more than a sliver, and isn't
+  // also behind a phone's bar.
   function hiddenPoint(control) {
     if (!tooltip()) return undefined;
     const [one, other] = [control, tooltip()].map(boxOf);
     const [left, top] = ["left", "top"].map(side => Math.max(one[side], other[side]));
     const [right, bottom] = ["right", "bottom"].map(side => Math.min(one[side], other[side]));
-    return right - left > 4 && bottom - top > 4 ? middle({ left, right, top, bottom }) : undefined;
+    if (right - left <= 4 || bottom - top <= 4) return undefined;
+    const point = middle({ left, right, top, bottom });
+    const behind = document.elementsFromPoint(point.x, point.y).find(it => !it.closest("[popover]"));
+    return control.contains(behind) ? point : undefined;
   }
 
   const owners = () => [...document.querySelectorAll("[data-tip]")];
@@ -81,7 +85,7 @@ async function checkAt(size, { send, run, visit, setScreen, press }) {
   return faults;
 }
 
-const sizes = [{ width: 340, height: 800 }, { width: 900, height: 800 }, { width: 1280, height: 800 }, { width: 1700, height: 1000 }];
+const sizes = [[340, 800], [900, 800], [1280, 800], [1700, 1000]].map(([width, height]) => ({ width, height }));
 const faults = [];
 await Promise.all(sizes.map(size => withTab(process.env.SITE, async tab => faults.push(...(await checkAt(size, tab))))));
 assert.ok(faults.length === 0, `These controls were hidden:\n${faults.map(it => JSON.stringify(it)).join("\n")}`);

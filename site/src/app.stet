@@ -33,6 +33,9 @@ view Page() {
   // This is a var, so that the page doesn't move on by itself the moment that a lesson succeeds.
   var first_lesson = progress.first_untaught_lesson()
   var is_making_up = false
+
+  // Whether the pointer has moved since the focus did.
+  var is_pointing = false
   live number = lesson_in_address() else @first_lesson
   live code = router.query("secret")
   live own_secret = secret_with_code(@code else "")
@@ -55,7 +58,7 @@ view Page() {
     toasts.show("Part of your save was smudged. The rest is as you left it.", duration: 0s)
   }
 
-  <div class="page dark">
+  <div class="page dark" class.pointing={@is_pointing} on.pointermove={@is_pointing = true} on.focusin={@is_pointing = false}>
     <Masthead
       current={if @own_secret is none { @number } else { none }}
       on.make_up={@is_making_up = true}
@@ -75,6 +78,6 @@ view Page() {
     }
     if @is_making_up { <OwnRule on.close={@is_making_up = false}/> }
     <toasts.ToastList/>
-    <tooltips.Tooltips/>
+    <tooltips.Tooltips popup_class="tooltip"/>
   </div>
 }

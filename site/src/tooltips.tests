@@ -34,3 +34,13 @@ test "after a square's tooltip, one click works on the control below" {
   move_to_and_click(tab, "Rub out muffin, allowed")
   expect squares(tab) == ["sofa", "wig"]
 }
+
+test "the keyboard's focus shows a tooltip while the pointer is left on another control" {
+  tab = open_tab(classic)
+  chalk(tab, "muffin")
+  tab.point_at("sofa", 10.0, 10.0)
+  tab.focus(wash)
+  tab.press("shift+tab")
+  wait(1s)
+  expect tab.texts(role(:tooltip)) == ["Ruled out 389 misunderstandings. Click to rub it out."]
+}
