@@ -58,7 +58,12 @@ view Page() {
     toasts.show("Part of your save was smudged. The rest is as you left it.", duration: 0s)
   }
 
-  <div class="page dark" class.pointing={@is_pointing} on.pointermove={@is_pointing = true} on.focusin={@is_pointing = false}>
+  <div
+    class="page dark"
+    class.pointing={@is_pointing}
+    on.pointermove={@is_pointing = true}
+    on.focusin={@is_pointing = false}
+  >
     <Masthead
       current={if @own_secret is none { @number } else { none }}
       on.make_up={@is_making_up = true}

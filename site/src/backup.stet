@@ -1,5 +1,6 @@
-// A browser that's killed can lose a minute of :local, but not of :unsent. The save stays in :local,
-// where every version of the page looks for it, and this keeps a backup of its text in :unsent.
+// A browser that's killed can lose a minute of :local, but not of :unsent. The save stays in
+// :local, where every version of the page looks for it, and this keeps a backup of its text in
+// :unsent.
 import json { Json }
 import storage
 
@@ -9,12 +10,13 @@ pub const save_key = "hopscotch"
 // then would take its place. This also leaves time to reach the disk within five seconds.
 const delay = 2s
 
-data Backup { number: u32 = 0, text: Text = "" }
+// With a default, a field whose name was damaged would be read as empty.
+data Backup { number: u32, text: Text }
 Backup is Json
 
 live latest = storage.slot(
   "hopscotch-backup",
-  Backup {},
+  Backup { number: 0, text: "" },
   area: :unsent,
   shows_notice: false,
   on.outside_change: recover(),

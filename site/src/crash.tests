@@ -105,3 +105,12 @@ test "two tabs that move in quick turns lose nothing to each other's backups" {
   wait(5s)
   for tab in tabs { expect squares(tab).join(" ") == words.join(" ") }
 }
+
+test "a backup with a damaged name never takes the save's place" {
+  tab = open_tab("/?lesson=2")
+  chalk(tab, "sofa")
+  tab.store(:unsent, "hopscotch-backup", `{"number":9,"texz":"{}"}`)
+  wait(5s)
+  tab.reload()
+  expect squares(tab) == ["sofa"] and tab.count(css(".toast")) == 0
+}
