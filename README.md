@@ -104,7 +104,7 @@ above them. At 340 by 640, each lesson opens with a row of words in view.
 **A tooltip** never takes a click, and goes as soon as the pointer reaches another control.
 
 **With a high-contrast theme,** the page takes the theme's colors, apart from the street, which
-keeps its night sky. A dot is still round and yellow, and a mark is still a blue diamond. They stand
+keeps its own sky. A dot is still round and yellow, and a mark is still a blue diamond. They stand
 out by at least 3 to 1, and so do the words, figures, stars, squares, picks and hats.
 
 **What's kept.** Each secret has its own squares, best score and rosette, and is helped or not.
@@ -113,8 +113,8 @@ out by at least 3 to 1, and so do the words, figures, stars, squares, picks and 
 - A readable best score or rosette is taken on trust. Whoever edits one cheats only themselves.
 - A made-up secret that's worded like a lesson is that lesson's secret, and shares all that's kept.
 - A made-up secret is found again by its address.
-- Whatever the page has shown of that for five seconds outlasts a crash of the browser. It comes back
-  a moment after the page opens, in place of any move that was made in that moment.
+- Once the page has shown any of that for five seconds, it outlasts a crash of the browser. It comes
+  back a moment after the page opens, in place of any move that was made in that moment.
 - If two tabs move within a few milliseconds, one of the moves may be lost.
 - A save from any earlier version loads whole, with no notice.
 - If one saved lesson or made-up secret is damaged, or is there twice, only what's kept for it
@@ -206,8 +206,8 @@ speech.stet.
 - That a damaged lesson is told apart from the rest, which load as they were left. Fourteen kinds of
   damage are tried, and each name in a save is misspelled at each letter. What each earlier version
   wrote is loaded for all 3,776 secrets.
-- That progress outlasts a crash. test/crash.mjs kills Chromium after a win, and a crash is acted out
-  after each step of some games in two tabs. No test cuts the power.
+- That progress outlasts a crash. test/crash.mjs kills Chromium after a win, and a crash is acted
+  out after each step of some games in two tabs. No test cuts the power.
 - That no move shifts a word or changes the page's height, at fifteen widths. Nor do the telescope,
   the lists, "Helped" or a rosette, at five.
 - That a phone keeps its bar in view, "Rub out spares" included, and opens each lesson with a row of
