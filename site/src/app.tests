@@ -1,5 +1,5 @@
 import test_tabs { css, open_tab, wait }
-import ./helpers { chalk, classic, guess, squares }
+import ./helpers { chalk, classic, guess, hats, squares }
 
 with test_tabs
 
@@ -11,7 +11,7 @@ test "a newcomer teaches the first lesson and goes on to the second" {
   chalk(tab, "acorn")
   expect tab.texts(css(".score")) == ["Taught with 2 words. It can't be done with fewer."]
   expect tab.is_visible("His rule is yours, word for word.")
-  expect tab.count(css(".report .earned")) == 3 and tab.count(css(".day.risen")) == 1
+  expect hats(tab) == 3 and tab.count(css(".day.risen")) == 1
   tab.click("Next lesson")
   expect tab.texts(css(".secret strong")) == ["if it has a double letter"]
   expect tab.texts(css("nav [aria-current]")) == ["2"]
@@ -23,9 +23,9 @@ test "a spare word costs a hat, and rubbing it out wins that back" {
   chalk(tab, "sofa attic bell igloo ant")
   expect tab.texts(css(".score"))
     == ["Taught with 5 words. It can be done with 4. Rub some out and try again?"]
-  expect tab.count(css(".report .earned")) == 2
+  expect hats(tab) == 2
   chalk(tab, "sofa")
-  expect tab.count(css(".report .earned")) == 3
+  expect hats(tab) == 3
   chalk(tab, "ant")
   expect tab.count(css(".report")) == 0
 }

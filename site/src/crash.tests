@@ -1,7 +1,7 @@
 // A crash of the browser, which is acted out here. test/crash.mjs has a real one.
 import random
 import test_tabs { BrowserTab, TabStorageArea, css, open_blank_tab, open_tab, wait }
-import ./helpers { chalk, squares }
+import ./helpers { chalk, hats_on_links, squares }
 
 with test_tabs
 
@@ -35,7 +35,7 @@ fn put_back_unsent(tab: BrowserTab, on_disk: Texts, newest: Texts) {
 }
 
 fn progress_in(tab: BrowserTab) -> List<Text> {
-  counts = "{tab.count(css("nav .earned"))} hats, {tab.count(css(".rosette"))} rosettes"
+  counts = "{hats_on_links(tab)} hats, {tab.count(css(".rosette"))} rosettes"
   squares(tab) + tab.texts(css(".best, .helped, .toast")) + [counts]
 }
 

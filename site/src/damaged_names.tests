@@ -1,6 +1,9 @@
 // Damage to a name in the save.
 import test_tabs { BrowserTab, css, open_tab, wait }
-import ./helpers { chalk, classic, damaged_lesson_notice, damaged_save_notice, squares }
+import ./helpers {
+  best_score, chalk, classic, damaged_lesson_notice, damaged_save_notice, hats_on_links,
+  hats_on_own_link, squares,
+}
 
 with test_tabs
 
@@ -20,7 +23,7 @@ fn after_damage_to(name: Str, is_heard: Bool = true) -> BrowserTab {
 }
 
 fn hats_and_rosettes(tab: BrowserTab) -> (Int, Int) {
-  (tab.count(css("nav .earned")), tab.count(css("nav .rosette")))
+  (hats_on_links(tab), tab.count(css("nav .rosette")))
 }
 
 const lesson_names: List<Text> = ["vowel_first", "court", "best", "has_rosette"]
@@ -31,7 +34,7 @@ test "a page that's open when a name is damaged keeps everything, and its next m
   chalk(tab, "wig")
   expect tab.count(css(".toast")) == 0
   tab.reload()
-  expect squares(tab) == ["banana", "acorn", "wig"] and tab.has_text(css(".best"), "best: 2 words")
+  expect squares(tab) == ["banana", "acorn", "wig"] and best_score(tab) == 2
   expect hats_and_rosettes(tab) == (6, 2) and tab.count(css(".toast")) == 0
   tab.visit(classic)
   expect squares(tab) == ["attic", "bell", "igloo", "ant"]
@@ -53,5 +56,5 @@ test "a page that's opened after a name in one lesson was damaged says so, and k
   expect squares(tab) == [] and hats_and_rosettes(tab) == (3, 1)
   tab.visit(classic)
   expect squares(tab) == ["attic", "bell", "igloo", "ant"]
-  expect tab.count(css("nav [aria-current] .earned")) == 3 and tab.is_visible("All by yourself!")
+  expect hats_on_own_link(tab) == 3 and tab.is_visible("All by yourself!")
 }

@@ -12,6 +12,23 @@ pub fn chalk(tab: BrowserTab, words: Str) {
 
 pub fn squares(tab: BrowserTab) -> List<Text> { tab.texts(css(".example .sr-only")) }
 
+// The hats in the report.
+pub fn hats(tab: BrowserTab) -> Int { tab.count(css(".report .earned")) }
+
+pub fn hats_on_links(tab: BrowserTab) -> Int { tab.count(css("nav .earned")) }
+
+pub fn hats_on_own_link(tab: BrowserTab) -> Int { tab.count(css("nav [aria-current] .earned")) }
+
+// The 5 in "· Your best: 5 words". A small phone leaves out the dot.
+pub fn best_score(tab: BrowserTab) -> Int? {
+  match tab.texts(css(".best")).join("").words().list() {
+    [] => none
+    ["·", "Your", "best:", count, "words"] | ["Your", "best:", count, "words"] =>
+      count.to_int() else panic("the best score isn't a number")
+    else => panic("the best score is oddly worded")
+  }
+}
+
 // What the telescope shows on each of these words, or "" for one with no figure.
 pub fn figures(tab: BrowserTab, words: Str) -> List<Text> {
   shown = tab.texts(css(".word"))

@@ -1,5 +1,5 @@
 import test_tabs { BrowserTab, css, open_tab, wait }
-import ./helpers { chalk, classic }
+import ./helpers { best_score, chalk, classic }
 
 with test_tabs
 
@@ -159,7 +159,7 @@ test "nor does rubbing out the spares, and what he says then fits the scene" {
 test "the longest best score fits the room that's kept for it" {
   tab = open_tab("/?lesson=1")
   chalk(tab, "acorn alarm ant apple attic eel egg emu ewe owl oboe banana")
-  expect tab.texts(css(".best")) == ["· Your best: 12 words"]
+  expect best_score(tab) == 12
   expect not tab.overflows_horizontally(css(".best"))
 }
 

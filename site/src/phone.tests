@@ -1,5 +1,5 @@
 import test_tabs { BrowserTab, css, open_blank_tab, wait }
-import ./helpers { chalk, figures, squares }
+import ./helpers { best_score, chalk, figures, hats, squares }
 
 with test_tabs
 
@@ -51,7 +51,7 @@ test "“Rub out spares” is in view with its whole label, and one tap tidies t
 
   tab.tap("Rub out spares")
   expect squares(tab) == ["banjo", "oboe", "kazoo", "bee"] and tab.bounding_box("window") == word
-  expect tab.count(css(".report .earned")) == 3 and tab.has_text(css(".best"), "best: 4 words")
+  expect hats(tab) == 3 and best_score(tab) == 4
   expect tab.is_focused("Telescope") and is_in_window(tab, "Telescope", height)
 }
 
@@ -128,7 +128,7 @@ test "on a small phone, the captions are large enough to read, and each has its 
 test "the best score shows in full on a phone, clear of the squares and their button" {
   tab = open_phone("/?lesson=1", 320, 640)
   chalk(tab, "acorn alarm ant apple attic eel egg emu ewe owl oboe banana")
-  expect tab.texts(css(".best")) == ["Your best: 12 words"]
+  expect best_score(tab) == 12 and not tab.has_text(css(".best"), "·")
   expect not tab.overflows_horizontally(css(".best"))
   best = tab.bounding_box(css(".best"))
   expect not tab.bounding_boxes(css(".court button")).any(button => button.overlaps(best))

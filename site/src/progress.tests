@@ -1,5 +1,8 @@
 import test_tabs { BrowserTab, css, open_blank_tab, open_tab, wait }
-import ./helpers { chalk, classic, damaged_lesson_notice, damaged_save_notice, guess, squares }
+import ./helpers {
+  best_score, chalk, classic, damaged_lesson_notice, damaged_save_notice, guess, hats_on_links,
+  hats_on_own_link, squares,
+}
 import ./rules/words { Word }
 
 with test_tabs
@@ -19,12 +22,11 @@ test "each lesson keeps its own squares, through a reload and the Back button" {
 test "the best score outlasts a worse try, and shows as hats on the lesson's link" {
   tab = open_tab(classic)
   chalk(tab, "sofa attic bell igloo")
-  expect tab.texts(css(".secret h2")) == ["Lesson 7 · The playground classic"]
-  expect tab.count(css("nav .hats")) == 0
+  expect best_score(tab) is none and tab.count(css("nav .hats")) == 0
   chalk(tab, "ant wig jam")
   tab.click("Wash it all away")
-  expect tab.texts(css(".secret h2")) == ["Lesson 7 · The playground classic · Your best: 5 words"]
-  expect tab.count(css("nav .earned")) == 2 and tab.count(css("nav [aria-current] .earned")) == 2
+  expect best_score(tab) == 5
+  expect hats_on_links(tab) == 2 and hats_on_own_link(tab) == 2
 }
 
 test "a returning player starts at the first lesson that's still to teach" {
@@ -73,14 +75,14 @@ test "a damaged lesson costs only its own squares and best score, and the player
   bad = `"double":{"court":{"words":["yak"]},"best":3}`
   tab.store(:local, "hopscotch", `{"slates":{` + good + "," + bad + `}}`)
   tab.reload()
-  expect tab.count(css("nav .earned")) == 3
+  expect hats_on_links(tab) == 3
   expect tab.is_visible(damaged_lesson_notice) and not tab.is_visible(damaged_save_notice)
-  expect squares(tab) == [] and tab.texts(css(".secret h2")) == ["Lesson 2 · Seeing double"]
+  expect squares(tab) == [] and best_score(tab) is none
   chalk(tab, "wig")
   tab.reload()
   expect not tab.is_visible(damaged_lesson_notice) and squares(tab) == ["wig"]
   tab.click("Lesson 1: First steps")
-  expect squares(tab) == ["banana", "acorn"] and tab.count(css("nav [aria-current] .earned")) == 3
+  expect squares(tab) == ["banana", "acorn"] and hats_on_own_link(tab) == 3
 }
 
 test "however a save is cut short or spoiled, the player keeps their hats or is told" {
@@ -102,11 +104,11 @@ test "however a save is cut short or spoiled, the player keeps their hats or is 
     // A page that's open goes on with what it had, so nothing is lost until it loads again.
     tab.store(:local, "hopscotch", text)
     wait(1s)
-    expect tab.count(css("nav .earned")) == 3 and not tab.is_visible(damaged_save_notice)
+    expect hats_on_links(tab) == 3 and not tab.is_visible(damaged_save_notice)
     expect not tab.is_visible(damaged_lesson_notice)
     tab.reload()
     wait(1m)
-    expect tab.count(css("nav .earned")) == if text == save { 3 } else { 0 }
+    expect hats_on_links(tab) == if text == save { 3 } else { 0 }
     expect tab.is_visible(damaged_save_notice) == unsplittable.has(text)
     expect tab.is_visible(damaged_lesson_notice) == spoiled.has(text)
   }
@@ -124,7 +126,7 @@ test "a page that's open mends a damaged lesson with its next move, and keeps th
   tab.visit("/?lesson=2")
   expect squares(tab) == ["wig", "egg"] and not tab.is_visible(damaged_lesson_notice)
   tab.click("Lesson 1: First steps")
-  expect squares(tab) == ["banana", "acorn"] and tab.has_text(css(".secret h2"), "best: 2 words")
+  expect squares(tab) == ["banana", "acorn"] and best_score(tab) == 2
 }
 
 test "a page that's open tells of a damaged lesson that it can't mend" {
@@ -149,7 +151,7 @@ fn Kept.saved(self) -> Text {
 fn expect_as_left(tab: BrowserTab, kept: Kept) {
   tab.visit(kept.address)
   expect squares(tab).join(" ") == kept.words
-  expect tab.has_text(css(".secret h2"), "Your best: {kept.best} words")
+  expect best_score(tab) == kept.best
 }
 
 // What may stand in a lesson's place. The last one saves it twice, so that neither can be trusted.
@@ -185,7 +187,7 @@ test "whichever lesson is damaged, and however, the others stay as they were lef
     tab.visit(victim.address)
     wait(1m)
     expect tab.is_visible(damaged_lesson_notice) and not tab.is_visible(damaged_save_notice)
-    expect squares(tab) == [] and not tab.has_text(css(".secret h2"), "Your best")
+    expect squares(tab) == [] and best_score(tab) is none
 
     // The next move writes the save again, whether it's in the damaged lesson or not.
     if at % 2 == 0 { tab.visit("/?lesson=12") }

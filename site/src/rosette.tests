@@ -1,6 +1,6 @@
 import random
 import test_tabs { BrowserTab, css, open_blank_tab, open_tab, wait }
-import ./helpers { behind_the_back_of, chalk, classic, squares }
+import ./helpers { behind_the_back_of, chalk, classic, hats, squares }
 
 with test_tabs
 
@@ -12,8 +12,6 @@ fn has_rosette(tab: BrowserTab) -> Bool {
   expect tab.is_visible("All by yourself!") == is_in_report
   is_on_link
 }
-
-fn hats(tab: BrowserTab) -> Int { tab.count(css(".report .earned")) }
 
 test "a shortest lesson with no help earns a rosette, which later help doesn't take away" {
   tab = open_tab("/?lesson=1")

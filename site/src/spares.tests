@@ -1,6 +1,8 @@
 // The button that rubs out the spare words.
 import test_tabs { BrowserTab, css, open_tab, wait }
-import ./helpers { behind_the_back_of, chalk, classic, figures, spoken, squares, stars_left }
+import ./helpers {
+  behind_the_back_of, best_score, chalk, classic, figures, hats, spoken, squares, stars_left,
+}
 
 with test_tabs
 
@@ -11,8 +13,6 @@ const tidying_up: List<Text> = [
   "No matter. I still think:",
 ]
 
-fn hats(tab: BrowserTab) -> Int { tab.count(css(".report .earned")) }
-
 test "one press rubs out the spares, and is scored as a helped rub-out" {
   tab = open_tab("/?lesson=1")
   chalk(tab, "radar eel kitten ostrich")
@@ -21,7 +21,7 @@ test "one press rubs out the spares, and is scored as a helped rub-out" {
   tab.click(button)
   expect squares(tab) == ["kitten", "ostrich"] and tab.texts(css(".tally")) == ["+3", "+3"]
   expect spoken(tab)[..2] == tidying_up
-  expect hats(tab) == 3 and tab.has_text(css(".best"), "best: 2 words")
+  expect hats(tab) == 3 and best_score(tab) == 2
   expect tab.is_visible("Helped") and tab.count(css(".rosette")) == 0
   expect tab.is_disabled(button)
 }
@@ -38,7 +38,7 @@ test "it works by keyboard before a success, and hands the focus to the telescop
   expect squares(tab) == ["apple", "balloon", "bell", "frog"]
   expect stars_left(tab) == "5" and figures(tab, "frog") == ["+21"]
   expect spoken(tab) == tidying_up + ["A word is allowed if it has an L and I couldn't eat it."]
-  expect not tab.has_text(css(".secret h2"), "Your best")
+  expect best_score(tab) is none
   expect tab.is_focused("Telescope") and tab.attribute("Telescope", "aria-pressed") == "true"
   box = tab.bounding_box("Telescope")
   expect box.y >= 0.0 and box.y + box.height <= 720.0
@@ -76,7 +76,7 @@ test "it's one move, which is saved, and which another tab follows" {
   wait(1s)
   kept: List<Text> = ["pizza", "muffin", "spinach", "kettle", "balloon", "egg"]
   for it in [tab, other] {
-    expect squares(it) == kept and hats(it) == 2 and it.has_text(css(".best"), "best: 6 words")
+    expect squares(it) == kept and hats(it) == 2 and best_score(it) == 6
     expect it.is_enabled("Wash it all away") and not it.is_visible("Put them back")
   }
 
@@ -101,7 +101,7 @@ test "a press takes as many spares as can go together, and so costs no hat" {
   tab.click(button)
   expect squares(tab) == ["kettle", "frog", "parrot", "bell"]
   expect tab.texts(css(".tally")) == ["+13", "+16", "+19", "+36"]
-  expect hats(tab) == 3 and tab.has_text(css(".best"), "best: 4 words")
+  expect hats(tab) == 3 and best_score(tab) == 4
   expect tab.is_visible("Helped") and tab.count(css(".rosette")) == 0
 }
 
@@ -120,7 +120,7 @@ test "it takes as many as it can before a success too" {
   tab.click("Telescope")
   tab.click(button)
   expect squares(tab) == ["tuba", "toad", "goose"] and stars_left(tab) == "1"
-  expect not tab.has_text(css(".secret h2"), "Your best")
+  expect best_score(tab) is none
 }
 
 test "a tab that has missed a move takes only words that it showed as spare, and that still are" {

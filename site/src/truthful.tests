@@ -2,7 +2,7 @@
 // it.
 import random
 import test_tabs { BrowserTab, css, open_tab, wait }
-import ./helpers { chalk, figures, guess, squares }
+import ./helpers { chalk, figures, guess, hats, squares }
 import ./rules/english { words_allowed }
 import ./rules/plain_game { PlainVisitor }
 import ./rules/words { Word }
@@ -192,7 +192,7 @@ fn expect_taught_with(tab: BrowserTab, plain: PlainVisitor, fewest: Int) {
   expect_true_visitor(tab, plain, chalked)
   expect_true_lane(tab, plain.guess(chalked))
   expect tab.texts(css(".score")) == ["Taught with {fewest} words. It can't be done with fewer."]
-  expect tab.count(css(".report .earned")) == 3
+  expect hats(tab) == 3
 }
 
 test "each lesson shows its true fewest, and can be taught with that many" {

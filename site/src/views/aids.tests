@@ -1,5 +1,5 @@
 import test_tabs { css, open_tab }
-import ../helpers { chalk, squares }
+import ../helpers { chalk, hats, squares }
 
 with test_tabs
 
@@ -23,5 +23,5 @@ test "hints alone earn three hats in every lesson" {
     tab.click(css(".hinted"))
   }
 
-  expect tab.count(css(".report .earned")) == 3 and not tab.is_visible("Hint")
+  expect hats(tab) == 3 and not tab.is_visible("Hint")
 }

@@ -3,6 +3,16 @@ import ../helpers { chalk, classic, guess, squares }
 
 with test_tabs
 
+test "the heading names the lesson, and adds the best score once there is one" {
+  tab = open_tab("/?lesson=2")
+  expect tab.texts(css(".secret h2")) == ["Lesson 2 · Seeing double"]
+  tab.visit(classic)
+  chalk(tab, "sofa attic bell igloo")
+  expect tab.texts(css(".secret h2")) == ["Lesson 7 · The playground classic"]
+  chalk(tab, "ant")
+  expect tab.texts(css(".secret h2")) == ["Lesson 7 · The playground classic · Your best: 5 words"]
+}
+
 test "the words are sorted by the secret" {
   tab = open_tab(classic)
   expect tab.has_text(css(".goal"), "It can be done with 4.")

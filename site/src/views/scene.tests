@@ -1,5 +1,5 @@
 import test_tabs { BrowserTab, css, open_tab, wait }
-import ../helpers { chalk, classic, spoken }
+import ../helpers { best_score, chalk, classic, hats, spoken }
 
 with test_tabs
 
@@ -87,7 +87,7 @@ test "he says so when a rub-out leaves his guess alone, and finds his place afte
 test "rubbing out every word takes him back to his greeting" {
   tab = open_tab("/?lesson=1")
   chalk(tab, "banana acorn apple apple")
-  expect spoken(tab)[1] == "No matter. I still think:" and tab.count(css(".report .earned")) == 3
+  expect spoken(tab)[1] == "No matter. I still think:" and hats(tab) == 3
   chalk(tab, "acorn")
   expect spoken(tab)[1..]
     == ["Then I must think again:", "A word is allowed under no circumstances."]
@@ -96,6 +96,6 @@ test "rubbing out every word takes him back to his greeting" {
     "Good evening! I'm new to this planet. May I play?",
     "Until you chalk an example, I shall assume:",
   ]
-  expect tab.has_text(css(".secret h2"), "Your best: 2 words")
+  expect best_score(tab) == 2
   expect not tab.is_visible("Put them back") and tab.is_disabled("Wash it all away")
 }

@@ -1,5 +1,5 @@
 import test_tabs { BrowserTab, css, open_tab, wait }
-import ../helpers { behind_the_back_of, chalk, classic, guess, spoken, squares }
+import ../helpers { behind_the_back_of, best_score, chalk, classic, guess, hats, spoken, squares }
 
 with test_tabs
 
@@ -21,8 +21,8 @@ test "washed words are put back in their order, with his guess and the best scor
   expect squares(tab).join(" ") == "sofa attic bell igloo ant wig jam"
   expect spoken(tab)
     == ["Jam. I hear that your traffic is made of it.", "Where was I? Ah, yes:", guess_before]
-  expect tab.count(css(".report .earned")) == 1
-  expect tab.has_text(css(".secret h2"), "Your best: 5 words")
+  expect hats(tab) == 1
+  expect best_score(tab) == 5
   expect tab.is_enabled("Wash it all away") and not tab.is_visible("Put them back")
   tab.reload()
   expect squares(tab).size == 7

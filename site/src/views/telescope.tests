@@ -1,5 +1,5 @@
 import test_tabs { BrowserTab, css, open_tab, wait }
-import ../helpers { chalk, classic, figures, stars_left }
+import ../helpers { best_score, chalk, classic, figures, hats, stars_left }
 
 with test_tabs
 
@@ -27,7 +27,7 @@ test "after a success, it shows which words are spare" {
   expect tab.count(css(".sighting")) == 3 and tab.texts(css(".tally")) == ["+2", "spare", "spare"]
   chalk(tab, "apple")
   expect figures(tab, "acorn") == ["+4"]
-  expect tab.count(css(".report .earned")) == 3 and tab.has_text(css(".best"), "best: 2 words")
+  expect hats(tab) == 3 and best_score(tab) == 2
   tab.click("Telescope")
   expect tab.count(css(".sighting")) == 0
 }
