@@ -2,6 +2,7 @@
 import random
 import test_tabs { BrowserTab, TabStorageArea, css, open_blank_tab, open_tab, wait }
 import ./helpers { chalk, hats_on_links, squares }
+import ./rules/fixtures { save_text, slate_text }
 
 with test_tabs
 
@@ -39,12 +40,15 @@ fn progress_in(tab: BrowserTab) -> List<Text> {
   squares(tab) + tab.texts(css(".best, .helped, .toast")) + [counts]
 }
 
-const older_save = `{"slates":{"double":{"court":{"words":["wig"]},"best":5}}}`
+// Lesson 2, as a version that kept no backups left it.
+const save_from_before_backups = save_text([("double", slate_text("wig", more: `"best":5`))])
+
 const controls: List<Text> = ["banana", "acorn", "sofa", "wig", "Telescope", "Wash it all away"]
 
 test "whatever has been shown for five seconds outlasts a crash, however old the disk's texts are" {
   set_time_limit(120s)
-  (address, save) = each<(Str, Str?)>(("/?lesson=1", none), ("/?secret=vowel_last", older_save))
+  (address, save) =
+    each<(Str, Str?)>(("/?lesson=1", none), ("/?secret=vowel_last", save_from_before_backups))
   var dice = random.new(each(1, 2))
   tabs = [open_blank_tab(), open_blank_tab()]
   var history: List<Texts> = [[]]
@@ -85,7 +89,7 @@ test "a backup never undoes a later move, even one by an earlier version or with
   wait(5s)
   tab.close()
   later = open_blank_tab()
-  later.store(:local, "hopscotch", older_save)
+  later.store(:local, "hopscotch", save_from_before_backups)
   if each(false, true) { later.store(:local, "hopscotch-backup-count", "smudge") }
   later.visit("/?lesson=2")
   wait(5s)

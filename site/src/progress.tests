@@ -3,6 +3,7 @@ import ./helpers {
   best_score, chalk, classic, damaged_lesson_notice, damaged_save_notice, guess, hats_on_links,
   hats_on_own_link, squares,
 }
+import ./rules/fixtures { save_text, slate_text }
 import ./rules/words { Word }
 
 with test_tabs
@@ -53,27 +54,27 @@ test "the game can be played when nothing can be saved" {
 }
 
 test "a save is used only if its squares make sense" {
-  (words, expected) = each((`"ant","bee"`, 2), (`"ant","ant"`, 0), (`"ant","yak"`, 0))
+  (words, expected) = each(("ant bee", 2), ("ant ant", 0), ("ant yak", 0))
   tab = open_tab("/?lesson=2")
-  tab.store(:local, "hopscotch", `{"slates":{"double":{"court":{"words":[` + words + `]}}}}`)
+  tab.store(:local, "hopscotch", save_text([("double", slate_text(words))]))
   tab.reload()
   expect squares(tab).size == expected
 }
 
+fn first_words(count: Int) -> Text { Word.all[..count].map(word => word.name).join(" ") }
+
 test "a save can fill the twelve squares, but can't overfill them" {
   (count, expected) = each((12, 12), (13, 0))
-  words = Word.all[..count].map(word => "\"{word.name}\"").join(",")
   tab = open_tab("/?lesson=2")
-  tab.store(:local, "hopscotch", `{"slates":{"double":{"court":{"words":[` + words + `]}}}}`)
+  tab.store(:local, "hopscotch", save_text([("double", slate_text(first_words(count)))]))
   tab.reload()
   expect tab.texts(css(".word[aria-pressed=true]")).size == expected
 }
 
 test "a damaged lesson costs only its own squares and best score, and the player is told" {
   tab = open_tab("/?lesson=2")
-  good = `"vowel_first":{"court":{"words":["banana","acorn"]},"best":2}`
-  bad = `"double":{"court":{"words":["yak"]},"best":3}`
-  tab.store(:local, "hopscotch", `{"slates":{` + good + "," + bad + `}}`)
+  (good, bad) = (slate_text("banana acorn", more: `"best":2`), slate_text("yak", more: `"best":3`))
+  tab.store(:local, "hopscotch", save_text([("vowel_first", good), ("double", bad)]))
   tab.reload()
   expect hats_on_links(tab) == 3
   expect tab.is_visible(damaged_lesson_notice) and not tab.is_visible(damaged_save_notice)
@@ -117,8 +118,8 @@ test "however a save is cut short or spoiled, the player keeps their hats or is 
 test "a page that's open mends a damaged lesson with its next move, and keeps the others' news" {
   tab = open_tab("/?lesson=1")
   chalk(tab, "banana acorn")
-  slates = `"vowel_first":{"court":{"words":["yak"]}},"double":{"court":{"words":["wig"]}}`
-  tab.store(:local, "hopscotch", `{"slates":{` + slates + `}}`, is_heard: each(true, false))
+  save = save_text([("vowel_first", slate_text("yak")), ("double", slate_text("wig"))])
+  tab.store(:local, "hopscotch", save, is_heard: each(true, false))
   wait(1s)
   tab.click("Lesson 2: Seeing double")
   chalk(tab, "egg")
@@ -131,7 +132,7 @@ test "a page that's open mends a damaged lesson with its next move, and keeps th
 
 test "a page that's open tells of a damaged lesson that it can't mend" {
   tab = open_tab("/?lesson=1")
-  tab.store(:local, "hopscotch", `{"slates":{"double":null}}`, is_heard: each(true, false))
+  tab.store(:local, "hopscotch", save_text([("double", "null")]), is_heard: each(true, false))
   chalk(tab, "egg")
   expect tab.is_visible(damaged_lesson_notice)
 }
@@ -143,10 +144,7 @@ table Kept | code: Str     | address: Str     | words: Str     | best: Int {
   made_up  | "short"       | "/?secret=short" | "drum"         | 4
 }
 
-fn Kept.saved(self) -> Text {
-  words = @words.words().map(word => "\"{word}\"").join(",")
-  `{"court":{"words":[` + words + `]},"best":` + "{@best}}"
-}
+fn Kept.saved(self) -> Text { slate_text(@words, more: "\"best\":{@best}") }
 
 fn expect_as_left(tab: BrowserTab, kept: Kept) {
   tab.visit(kept.address)
@@ -154,35 +152,37 @@ fn expect_as_left(tab: BrowserTab, kept: Kept) {
   expect best_score(tab) == kept.best
 }
 
-// What may stand in a lesson's place. The last one saves it twice, so that neither can be trusted.
-fn damages(code: Str) -> List<Text> {
-  thirteen = Word.all[..13].map(word => "\"{word.name}\"").join(",")
-  [
-    `{"court":{"words":["yak"]},"best":3}`,
-    `{"court":{"words":["ant","ant"]},"best":3}`,
-    `{"court":{"words":[` + thirteen + `]}}`,
-    `{"court":{"words":["\ud800"]}}`,
-    `{"court":{"words":["ant"]},"best":-2}`,
-    `{"court":{"words":["ant"]},"best":1e999}`,
-    `{"court":{"words":["ant"]},"best":3,"best":4}`,
-    `{"court":{"words":["ant"]},"stamp":"now"}`,
-    `{"court":{"words":["ant"]},"is_helped":"no"}`,
-    `{"court":{"words":["ant"]},"has_rosette":1}`,
-    `{"court":7}`,
-    "null",
-    "[".repeat(300) + "]".repeat(300),
-    `{"best":3},"` + code + `":{"best":4},"` + code + `":{"best":3}`,
-  ]
-}
+// The slates that may stand in a lesson's place. In the last case it's there three times, so that
+// none can be trusted.
+const damages: List<List<Text>> = [
+  [slate_text("yak", more: `"best":3`)],
+  [slate_text("ant ant", more: `"best":3`)],
+  [slate_text(first_words(13))],
+  [slate_text(`\ud800`)],
+  [slate_text("ant", more: `"best":-2`)],
+  [slate_text("ant", more: `"best":1e999`)],
+  [slate_text("ant", more: `"best":3,"best":4`)],
+  [slate_text("ant", more: `"stamp":"now"`)],
+  [slate_text("ant", more: `"is_helped":"no"`)],
+  [slate_text("ant", more: `"has_rosette":1`)],
+  [`{"court":7}`],
+  ["null"],
+  ["[".repeat(300) + "]".repeat(300)],
+  [`{"best":3}`, `{"best":4}`, `{"best":3}`],
+]
 
 test "whichever lesson is damaged, and however, the others stay as they were left" {
   set_time_limit(480s)
   victim = each(Kept.all)
   others = Kept.all.filter(kept => kept != victim)
-  for at, damage in damages(victim.code) {
-    slates = Kept.all.map(it => "\"{it.code}\":{if it == victim { damage } else { it.saved() }}")
+  for at, damage in damages {
+    slates = Kept.all.flat_map(it => {
+      texts: List<Text> = if it == victim { damage } else { [it.saved()] }
+      texts.map(text => (Text(it.code), text))
+    })
+
     tab = open_blank_tab(browser: "browser {at}")
-    tab.store(:local, "hopscotch", `{"slates":{` + slates.join(",") + `}}`)
+    tab.store(:local, "hopscotch", save_text(slates))
     for kept in others { expect_as_left(tab, kept) }
     tab.visit(victim.address)
     wait(1m)

@@ -1,6 +1,7 @@
 import random
 import test_tabs { BrowserTab, css, open_blank_tab, open_tab, wait }
 import ./helpers { behind_the_back_of, chalk, classic, hats, squares }
+import ./rules/fixtures { save_text, slate_text }
 
 with test_tabs
 
@@ -91,11 +92,12 @@ test "help that a tab has missed costs the rosette, and a rosette that it has mi
   expect has_rosette(tab)
 }
 
-const older_save = `{"slates":{"vowel_first":{"court":{"words":["banana","acorn"]},"best":2}}}`
+const win_from_before_rosettes =
+  save_text([("vowel_first", slate_text("banana acorn", more: `"best":2`))])
 
 test "an older save keeps its squares and hats, and its rosette is still to earn" {
   tab = open_blank_tab()
-  tab.store(:local, "hopscotch", older_save)
+  tab.store(:local, "hopscotch", win_from_before_rosettes)
   tab.visit("/?lesson=1")
   expect squares(tab) == ["banana", "acorn"] and hats(tab) == 3 and tab.count(css(".toast")) == 0
   expect not tab.is_visible("Helped") and not has_rosette(tab)
@@ -108,7 +110,7 @@ test "an older save keeps its squares and hats, and its rosette is still to earn
 
 test "picking a word that turns out to be chalked already earns nothing" {
   tab = open_tab("/?lesson=1")
-  tab.store(:local, "hopscotch", older_save, is_heard: false)
+  tab.store(:local, "hopscotch", win_from_before_rosettes, is_heard: false)
   chalk(tab, "acorn")
   expect hats(tab) == 3 and not has_rosette(tab)
 }

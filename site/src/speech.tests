@@ -1,16 +1,12 @@
-import ./rules/rule { Rule, has }
+import ./rules/fixtures { first_steps, vowel_first }
 import ./rules/slate { Slate }
-import ./rules/topic { Topic }
 import ./rules/words { Word }
 
-const vowel_first = Rule.just(has(:vowel_first))
-
 fn lead_in_after_chalking(words: [Word]) -> Text {
-  topic = Topic("First steps", vowel_first)
   var slate = Slate(), turn: Turn? = none
   for word in words {
     before = slate
-    slate.play(topic, :chalk(word), false)
+    slate.play(first_steps, :chalk(word), false)
     turn = Turn { move: :chalk(word), shown: before.court, before, after: slate }
   }
 

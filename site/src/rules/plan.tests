@@ -1,8 +1,7 @@
+import ./fixtures { vowel_first }
 import ./lesson { Lesson }
 import ./misunderstandings { misunderstandings_of }
 import ./rule { Rule, has, lacks }
-
-const vowel_first = Rule.just(has(:vowel_first))
 
 // The plain version, which tries every choice of `count` more words from `from` on.
 fn can_finish(all: [Misunderstanding], count: Int, from: Int = 0) -> Bool {

@@ -1,3 +1,4 @@
+import ./fixtures { save_text, slate_text }
 import ./rule { has, lacks }
 import ./secrets { is_playable }
 import ./syllabus { syllabus }
@@ -73,15 +74,15 @@ test "what each earlier version saved loads whole, for every secret" {
   set_time_limit(120s)
   (more, best, stamp, is_helped, has_rosette) = each<(Str, Size?, u32, Bool, Bool)>(
     ("", none, 0, false, false),
-    (`,"best":2`, 2, 0, false, false),
-    (`,"best":2,"stamp":7`, 2, 7, false, false),
-    (`,"best":2,"stamp":7,"is_helped":true`, 2, 7, true, false),
-    (`,"best":2,"stamp":7,"is_helped":false,"has_rosette":true`, 2, 7, false, true),
+    (`"best":2`, 2, 0, false, false),
+    (`"best":2,"stamp":7`, 2, 7, false, false),
+    (`"best":2,"stamp":7,"is_helped":true`, 2, 7, true, false),
+    (`"best":2,"stamp":7,"is_helped":false,"has_rosette":true`, 2, 7, false, true),
   )
 
   codes = every_secrets_code()
-  slates = codes.map(code => `"` + code + `":{"court":{"words":["ant","bee"]}` + more + "}")
-  save = read_save(`{"slates":{` + slates.join(",") + "}}") else panic("it should be read")
+  text = save_text(codes.map(code => (code, slate_text("ant bee", more: more))))
+  save = read_save(text) else panic("it should be read")
   expect save.smudged.is_empty() and save.slates.keys() == codes and codes.size == 3776
   for _, it in save.slates {
     expect it.court.words == [:ant, :bee] and it.best == best and it.stamp == stamp

@@ -1,10 +1,8 @@
-import ./rule { has }
-
-const vowel_first = Topic("First steps", :just(has(:vowel_first)))
+import ./fixtures { first_steps }
 
 fn best_after(moves: [Move]) -> Int? {
   var slate = Slate()
-  for move in moves { slate.play(vowel_first, move, false) }
+  for move in moves { slate.play(first_steps, move, false) }
   slate.best
 }
 

@@ -1,4 +1,5 @@
 import random
+import ./fixtures { vowel_first }
 import ./misunderstandings { misunderstandings_of }
 import ./plain_game { PlainVisitor }
 import ./rule { Rule, has }
@@ -14,8 +15,6 @@ fn after_a_press(secret: Rule, chalked: [Word]) -> List<Word> {
   all = misunderstandings_of(secret)
   without_spares(court_of(chalked), spares_among(chalked, all), all).words
 }
-
-const vowel_first = Rule.just(has(:vowel_first))
 
 test "of words that are spare only because of each other, the earliest stays" {
   expect after_a_press(vowel_first, [:banana, :acorn, :apple]) == [:banana, :acorn]
