@@ -3,9 +3,6 @@ import test_tabs { BrowserTab, css, open_blank_tab }
 // The brief's own secret: a word needs a double letter, and has to end in a consonant.
 pub const classic = "/?lesson=7"
 
-pub const damaged_save_notice = "Your saved lessons are smudged, so you're starting afresh."
-pub const damaged_lesson_notice = "Part of your save was smudged. The rest is as you left it."
-
 pub fn chalk(tab: BrowserTab, words: Str) {
   for word in words.words() { tab.click(word) }
 }
