@@ -94,6 +94,16 @@ fn layout_at(tab: BrowserTab, width: Int) -> Layout {
   Layout { words: places_of(tab, css(".word")), page_height: tab.bounding_box(css(".page")).height }
 }
 
+// Once he has finished hopping, the layouts are as they were, and what he says fits the scene.
+fn expect_steady_at_every_width(tab: BrowserTab, at_first: [Layout]) {
+  wait(8s)
+  for at, width in widths {
+    expect (width, layout_at(tab, width)) == (width, at_first[at])
+    (scene, bubble) = (tab.bounding_box(css(".scene")), tab.bounding_box(css(".bubble")))
+    expect scene.y <= bubble.y and bubble.y + bubble.height <= scene.y + scene.height
+  }
+}
+
 // A search of random games found the first two, for a tall notebook and a long-winded guess. The
 // others have a long heading and a tall report, and a best score that goes from none to 12 to 11.
 table Game | address: Str                        | rounds: Str {
@@ -112,16 +122,11 @@ test "at every width, no move shifts a word, and what he says fits the scene" {
   for round in game.rounds.split(',').list() + ["Wash it all away", "Put them back"] {
     if round is "Wash it all away" | "Put them back" { tab.click(round) } else { chalk(tab, round) }
     if tab.is_visible("Hint") { tab.click("Hint") }
-    wait(8s)
-    for at, width in widths {
-      expect (width, layout_at(tab, width)) == (width, at_first[at])
-      (scene, bubble) = (tab.bounding_box(css(".scene")), tab.bounding_box(css(".bubble")))
-      expect scene.y <= bubble.y and bubble.y + bubble.height <= scene.y + scene.height
-    }
+    expect_steady_at_every_width(tab, at_first)
   }
 }
 
-test "nor do the telescope, the lists, “Helped” or a rosette" {
+test "the telescope, the lists, “Helped” and a rosette shift no word" {
   set_time_limit(120s)
   width = each(320, 601, 761, 1101, 1280)
   (address, words) =
@@ -140,7 +145,7 @@ test "nor do the telescope, the lists, “Helped” or a rosette" {
   }
 }
 
-test "nor does rubbing out the spares, and what he says then fits the scene" {
+test "at every width, “Rub out spares” shifts no word, and what he says fits the scene" {
   set_time_limit(120s)
   tab = open_tab("/?secret=not-zigzag-and-not-early")
   tab.set_frame_rate(4)
@@ -148,12 +153,7 @@ test "nor does rubbing out the spares, and what he says then fits the scene" {
   chalk(tab, "egg sock banana wig sofa toad balloon pup")
   tab.click("Telescope")
   tab.click("Rub out spares")
-  wait(8s)
-  for at, width in widths {
-    expect (width, layout_at(tab, width)) == (width, at_first[at])
-    (scene, bubble) = (tab.bounding_box(css(".scene")), tab.bounding_box(css(".bubble")))
-    expect scene.y <= bubble.y and bubble.y + bubble.height <= scene.y + scene.height
-  }
+  expect_steady_at_every_width(tab, at_first)
 }
 
 test "the longest best score fits the room that's kept for it" {

@@ -31,7 +31,7 @@ test "a shortest lesson with no help earns a rosette, which later help doesn't t
   expect not tab.is_visible("Helped") and has_rosette(tab)
 }
 
-test "rubbing out a spare word earns it, unless the telescope was used to find that word" {
+test "rubbing out a spare word earns a rosette, unless the telescope was used to find that word" {
   is_looking = each(true, false)
   tab = open_tab("/?lesson=1")
   chalk(tab, "acorn apple banana")
@@ -42,7 +42,7 @@ test "rubbing out a spare word earns it, unless the telescope was used to find t
   expect has_rosette(tab) == not is_looking
 }
 
-test "a shortest lesson earns it even on the way to a longer one" {
+test "a shortest lesson earns a rosette even on the way to a longer one" {
   tab = open_tab("/?lesson=1")
   chalk(tab, "banana acorn apple")
   expect tab.texts(css(".praise")) == ["All by yourself! (won earlier)"]
@@ -51,7 +51,7 @@ test "a shortest lesson earns it even on the way to a longer one" {
   expect hats(tab) == 3 and tab.is_visible("Helped") and has_rosette(tab)
 }
 
-test "words that were helped earn none when they're put back, but do when they're chalked afresh" {
+test "helped words earn no rosette when they're put back, but do when they're chalked afresh" {
   tab = open_tab(classic)
   chalk(tab, "attic")
   tab.click("Hint")
@@ -108,14 +108,14 @@ test "an older save keeps its squares and hats, and its rosette is still to earn
   expect has_rosette(tab)
 }
 
-test "picking a word that turns out to be chalked already earns nothing" {
+test "picking a word that turns out to be chalked already earns no rosette" {
   tab = open_tab("/?lesson=1")
   tab.store(:local, "hopscotch", win_from_before_rosettes, is_heard: false)
   chalk(tab, "acorn")
   expect hats(tab) == 3 and not has_rosette(tab)
 }
 
-test "a made-up secret earns one too, which it shares with a lesson that's worded like it" {
+test "a made-up secret earns a rosette, which it shares with a lesson that's worded like it" {
   tab = open_tab("/?secret=vowel_last")
   chalk(tab, "sofa wig")
   expect tab.is_visible("All by yourself!") and tab.count(css("nav .rosette")) == 0

@@ -26,7 +26,7 @@ test "one press rubs out the spares, and is scored as a helped rub-out" {
   expect tab.is_disabled(button)
 }
 
-test "it works by keyboard before a success, and hands the focus to the telescope" {
+test "“Rub out spares” works by keyboard before a success, and hands the focus to the telescope" {
   tab = open_tab(classic)
   tab.resize(1280, 720)
   chalk(tab, "apple balloon bell oboe frog")
@@ -44,7 +44,7 @@ test "it works by keyboard before a success, and hands the focus to the telescop
   expect box.y >= 0.0 and box.y + box.height <= 720.0
 }
 
-test "holding Enter on it leaves the telescope on" {
+test "holding Enter on “Rub out spares” leaves the telescope on" {
   tab = open_tab("/?lesson=1")
   chalk(tab, "radar eel kitten ostrich")
   tab.click("Telescope")
@@ -57,7 +57,7 @@ test "holding Enter on it leaves the telescope on" {
   expect not tab.is_visible(button)
 }
 
-test "it's disabled while no word is spare, and goes with the telescope" {
+test "“Rub out spares” is disabled while no word is spare, and goes with the telescope" {
   tab = open_tab(classic)
   tab.click("Telescope")
   expect tab.is_disabled(button)
@@ -67,7 +67,7 @@ test "it's disabled while no word is spare, and goes with the telescope" {
   expect not tab.is_visible(button)
 }
 
-test "it's one move, which is saved, and which another tab follows" {
+test "“Rub out spares” is one move, which is saved, and which another tab follows" {
   (tab, other) = (open_tab(classic), open_tab(classic))
   chalk(tab, "pizza muffin wig spinach tuba kettle balloon egg")
   expect hats(tab) == 1
@@ -94,7 +94,7 @@ test "when two words are spare only because of each other, one stays, and so doe
   expect squares(tab) == ["banana", "acorn"] and hats(tab) == 3 and tab.is_disabled(button)
 }
 
-test "a press takes as many spares as can go together, and so costs no hat" {
+test "“Rub out spares” takes as many as can go together, and so costs no hat" {
   tab = open_tab(classic)
   chalk(tab, "snail spoon soup kettle frog parrot bell")
   tab.click("Telescope")
@@ -105,7 +105,7 @@ test "a press takes as many spares as can go together, and so costs no hat" {
   expect tab.is_visible("Helped") and tab.count(css(".rosette")) == 0
 }
 
-test "of two equal choices, it takes the one that rubs out the last word on which they differ" {
+test "of two equal choices of spares, the one with the last word on which they differ goes" {
   tab = open_tab("/?lesson=1")
   chalk(tab, "window engine bee ant trumpet onion")
   tab.click("Telescope")
@@ -113,7 +113,7 @@ test "of two equal choices, it takes the one that rubs out the last word on whic
   expect squares(tab) == ["bee", "ant"] and hats(tab) == 3
 }
 
-test "it takes as many as it can before a success too" {
+test "“Rub out spares” takes as many as it can before a success too" {
   tab = open_tab("/?lesson=2")
   chalk(tab, "acorn snail tuba toad goose otter")
   expect stars_left(tab) == "1"

@@ -202,7 +202,7 @@ test "each lesson shows its true fewest, and can be taught with that many" {
   expect_taught_with(tab, plain, plain.fewest_words())
 }
 
-test "so does each of a run of made-up secrets" {
+test "each of a run of made-up secrets shows its true fewest, and can be taught with that many" {
   set_time_limit(5m)
   tab = open_tab("/")
   var figures = List<Int>()

@@ -45,7 +45,7 @@ const near_misses: List<(Feature, Word, Word)> = [
   (:early, :muffin, :newt),
 ]
 
-test "the other features tell near misses apart" {
+test "the features that aren't patterns tell near misses apart" {
   for (feature, with_it, without_it) in near_misses {
     expect feature.is_in(with_it) and not feature.is_in(without_it)
   }

@@ -3,7 +3,7 @@ import ./rule { has, lacks }
 
 const ends_in_vowel = Rule.just(has(:vowel_last))
 
-test "they're the simpler rules, in the order that he'd try them" {
+test "the misunderstandings are the simpler rules, in the order that he'd try them" {
   expect misunderstandings_of(ends_in_vowel).map(it => it.rule.phrase()) == [
     "no matter what",
     "under no circumstances",

@@ -77,7 +77,7 @@ test "the marks go when the misunderstanding becomes his guess" {
   expect tab.count(css(".studied")) == 0
 }
 
-test "the other list has the four that the fewest words rule out" {
+test "“Hardest to rule out” has the four that the fewest words rule out" {
   tab = open_tab(classic)
   chalk(tab, "muffin sofa")
   tab.click("Hardest to rule out")

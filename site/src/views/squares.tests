@@ -41,19 +41,19 @@ test "only the last wash can be undone, and not after leaving the lesson" {
   expect squares(tab) == [] and tab.is_disabled("Wash it all away")
 }
 
-test "a reload ends the offer" {
+test "a reload ends the offer to put words back" {
   tab = open_and_wash()
   tab.reload()
   expect tab.is_disabled("Wash it all away")
 }
 
-test "so does leaving the site, even if the browser keeps the page" {
+test "leaving the site ends the offer to put words back, even if the browser keeps the page" {
   tab = open_and_wash()
   tab.fire_event(css("body"), "pagehide")
   expect tab.is_disabled("Wash it all away")
 }
 
-test "a word that's chalked in any tab ends the offer, and rubbing it out doesn't renew it" {
+test "a word that's chalked in any tab ends the offer to put words back, even if it's rubbed out" {
   (tab, other) = (open_and_wash(), open_tab(classic))
   expect other.is_disabled("Wash it all away")
   if each(true, false) { tab.hide() }
@@ -67,7 +67,7 @@ test "a word that's chalked in any tab ends the offer, and rubbing it out doesn'
   expect squares(tab) == [] and tab.is_disabled("Wash it all away")
 }
 
-test "a tab that has missed such a word puts nothing back" {
+test "a tab that has missed a word since its wash puts nothing back" {
   (picks, left) = each(("egg", "egg"), ("egg egg", ""))
   tab = open_and_wash()
   behind_the_back_of(tab, it => chalk(it, picks))
@@ -75,7 +75,7 @@ test "a tab that has missed such a word puts nothing back" {
   expect squares(tab).join(" ") == left and not tab.is_visible("Put them back")
 }
 
-test "the offer outlasts a hint, and another tab's moves in another lesson" {
+test "the offer to put words back outlasts a hint, and another tab's moves in another lesson" {
   tab = open_and_wash()
   tab.click("Hint")
   chalk(open_tab("/?lesson=2"), "wig")

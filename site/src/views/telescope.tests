@@ -3,7 +3,7 @@ import ../helpers { best_score, chalk, classic, figures, hats, stars_left }
 
 with test_tabs
 
-test "the figures say what each word would do to the count, and follow every move" {
+test "the telescope says what each word would do to the count, and follows every move" {
   tab = open_tab(classic)
   chalk(tab, "muffin sofa")
   tab.click("Telescope")
@@ -19,7 +19,7 @@ test "the figures say what each word would do to the count, and follow every mov
   expect tab.count(css(".sighting")) == 0 and tab.texts(css(".tally")) == ["389 ★", "174 ★"]
 }
 
-test "after a success, it shows which words are spare" {
+test "after a success, the telescope shows which words are spare" {
   tab = open_tab("/?lesson=1")
   chalk(tab, "banana acorn apple")
   tab.click("Telescope")
@@ -58,7 +58,7 @@ test "the figures follow another tab's move, and leave its telescope off" {
 
 type Opening = reloading | going_on | coming_back | waking_a_kept_page
 
-test "it's off whenever a lesson or a made-up secret is opened" {
+test "the telescope is off whenever a lesson or a made-up secret is opened" {
   tab = open_tab(each(classic, "/?secret=has_o"))
   tab.click("Telescope")
   expect tab.count(css(".sighting")) == 60

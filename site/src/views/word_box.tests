@@ -9,7 +9,8 @@ fn rule_for(selector: Str) -> Text {
   styles.utf8_lossy().lines().filter(line => line.starts_with("{selector} \{")).join("")
 }
 
-test "his mistakes have yellow dots, and the picked one's have blue marks" with test_tabs {
+test "his mistakes have yellow dots, and those of a picked misunderstanding have blue marks"
+    with test_tabs {
   tab = open_tab(classic)
   chalk(tab, "muffin sofa")
   tab.click("if it has a U")
