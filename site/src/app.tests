@@ -1,5 +1,5 @@
 import test_tabs { css, open_tab, wait }
-import ./helpers { chalk, classic, guess, hats, squares }
+import ./helpers { chalk, classic, guess, hats, spoken, squares, stars_left }
 
 with test_tabs
 
@@ -16,6 +16,37 @@ test "a newcomer teaches the first lesson and goes on to the second" {
   expect tab.texts(css(".secret strong")) == ["if it has a double letter"]
   expect tab.texts(css("nav [aria-current]")) == ["2"]
   expect squares(tab) == [] and tab.count(css(".day.risen")) == 0
+}
+
+test "lesson 5 goes as README.md shows" {
+  tab = open_tab("/?lesson=5")
+  expect tab.texts(css(".secret strong"))
+    == ["if it has at most four letters and it starts with a vowel"]
+  expect stars_left(tab) == "69" and tab.has_text(css(".goal"), "It can be done with 3.")
+  chalk(tab, "oboe")
+  expect stars_left(tab) == "27"
+  expect spoken(tab)[1..] == ["It's just as I thought:", "A word is allowed no matter what."]
+  chalk(tab, "engine")
+  expect stars_left(tab) == "8"
+  expect spoken(tab)[1..]
+    == ["Ah, silly me. Of course:", "A word is allowed if it has at most four letters."]
+  chalk(tab, "toad")
+  expect spoken(tab)[1..] == [
+    "Oh! Now it dawns on me:",
+    "A word is allowed if it has at most four letters and it starts with a vowel.",
+  ]
+  expect hats(tab) == 3 and tab.is_visible(css(".report .rosette"))
+}
+
+test "the last lesson leads on to making up a secret" {
+  tab = open_tab("/?lesson=12")
+  chalk(tab, "banana level engine alarm ant drum")
+  expect hats(tab) == 3 and not tab.is_visible("Next lesson")
+  tab.click("Now make up your own")
+  expect tab.texts(css("dialog h2")) == ["Make up a secret"]
+  tab.click("Cancel")
+  expect tab.count(css("dialog")) == 0
+  expect squares(tab).join(" ") == "banana level engine alarm ant drum"
 }
 
 test "a spare word costs a hat, and rubbing it out wins that back" {
@@ -50,6 +81,15 @@ test "another lesson starts afresh, with no hint and no test words done" {
 test "an address that names no lesson opens the first" {
   tab = open_tab(each("/?lesson=0", "/?lesson=13", "/?lesson=two", "/?lesson="))
   expect tab.texts(css("nav [aria-current]")) == ["1"]
+}
+
+test "an address's secret comes before its lesson, unless the secret is smudged" {
+  tab = open_tab("/?lesson=5&secret=has_o")
+  expect tab.texts(css(".secret h2, .secret strong")) == ["A secret of your own", "if it has an O"]
+  expect tab.count(css("nav [aria-current]")) == 0
+  tab.visit("/?lesson=5&secret=has_q")
+  expect tab.texts(css("nav [aria-current]")) == ["5"]
+  expect tab.is_visible("That link's secret is smudged, so here is a lesson instead.")
 }
 
 test "no run of clicks and reloads breaks the page" {

@@ -1,6 +1,6 @@
 // What the player keeps, and is told, when the save is damaged.
 import test_tabs { BrowserTab, css, open_blank_tab, open_tab, wait }
-import ./helpers { best_score, chalk, classic, hats_on_links, hats_on_own_link, squares }
+import ./helpers { best_score, chalk, classic, hats, hats_on_links, hats_on_own_link, squares }
 import ./rules/fixtures { save_text, slate_text }
 import ./rules/words { Word }
 
@@ -204,4 +204,19 @@ test "a page that's opened after a name in one lesson was damaged says so, and k
   tab.visit(classic)
   expect squares(tab) == ["attic", "bell", "igloo", "ant"]
   expect hats_on_own_link(tab) == 3 and tab.is_visible("All by yourself!")
+}
+
+test "a stray name beside whole lessons costs nothing, but the player is told until the next save" {
+  tab = open_blank_tab()
+  save = `{"slates":{"vowel_first":{"court":{"words":["banana","acorn"]},"best":2}},"extra":1}`
+  tab.store(:local, "hopscotch", save)
+  tab.visit("/?lesson=1")
+  expect squares(tab) == ["banana", "acorn"] and best_score(tab) == 2
+  expect tab.is_visible(damaged_lesson_notice)
+  tab.reload()
+  expect tab.is_visible(damaged_lesson_notice)
+  tab.click("Telescope")
+  tab.reload()
+  expect tab.count(css(".toast")) == 0 and squares(tab) == ["banana", "acorn"]
+  expect hats(tab) == 3 and tab.is_visible("Helped")
 }

@@ -1,6 +1,8 @@
 // What the browser keeps when all goes well. damage.tests and crash.tests have the rest.
-import test_tabs { css, open_tab, wait }
+import test_tabs { css, open_blank_tab, open_tab, wait }
 import ./helpers { best_score, chalk, classic, guess, hats_on_links, hats_on_own_link, squares }
+import ./rules/fixtures { save_text }
+import ./rules/syllabus { syllabus }
 
 with test_tabs
 
@@ -31,6 +33,16 @@ test "a returning player starts at the first lesson that's still to teach" {
   chalk(tab, "banana acorn")
   expect tab.texts(css("nav [aria-current]")) == ["1"]
   expect open_tab("/").texts(css("nav [aria-current]")) == ["2"]
+}
+
+test "a player who has taught every lesson starts at the first, with each one's hats on its link" {
+  tab = open_blank_tab()
+  save = save_text(syllabus.map(topic => (topic.secret.code(), `{"best":6}`)))
+  tab.store(:local, "hopscotch", save)
+  tab.visit("/")
+  expect tab.texts(css("nav [aria-current]")) == ["1"]
+  expect List.filled_by(12, at => tab.count(css("nav a:nth-child({at + 1}) .earned")))
+    == [1, 1, 1, 1, 1, 1, 2, 2, 2, 2, 2, 3]
 }
 
 test "two tabs chalk on the same pavement, and lose none of each other's words" {

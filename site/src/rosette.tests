@@ -1,6 +1,6 @@
 import random
 import test_tabs { BrowserTab, css, open_blank_tab, open_tab, wait }
-import ./helpers { behind_the_back_of, chalk, classic, hats, squares }
+import ./helpers { behind_the_back_of, best_score, chalk, classic, hats, squares }
 import ./rules/fixtures { save_text, slate_text }
 
 with test_tabs
@@ -63,6 +63,22 @@ test "helped words earn no rosette when they're put back, but do when they're ch
   tab.click("Wash it all away")
   chalk(tab, "attic bell igloo ant")
   expect has_rosette(tab)
+}
+
+test "squares that “Rub out spares” has shortened stay helped, and earn no rosette" {
+  tab = open_tab("/?lesson=1")
+  chalk(tab, "wig banana acorn")
+  expect best_score(tab) == 3
+  tab.click("Telescope")
+  tab.click("Rub out spares")
+  expect squares(tab) == ["wig", "acorn"] and best_score(tab) == 2
+  tab.click("Telescope")
+  tab.click("Wash it all away")
+  expect not tab.is_visible("Helped")
+  tab.click("Put them back")
+  expect tab.is_visible("Helped")
+  chalk(tab, "acorn acorn")
+  expect hats(tab) == 3 and tab.is_visible("Helped") and not has_rosette(tab)
 }
 
 test "a look through another tab's telescope is help, in that lesson alone" {

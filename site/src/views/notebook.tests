@@ -8,6 +8,8 @@ fn star_count(tab: BrowserTab) -> Int {
   tab.count(css(".bright-star")) + faint.bytes.count(byte => byte == 'M')
 }
 
+fn marked(tab: BrowserTab) -> Text { tab.texts(css(".word:has(.studied)")).join(" ") }
+
 test "the count, the stars and the squares' tallies all add up" {
   tab = open_tab(classic)
   expect tab.texts(css(".notebook h2")) == ["591 of 591 misunderstandings left"]
@@ -55,6 +57,18 @@ test "picking a misunderstanding marks the words that rule it out, until one doe
   tab.click("if it has a U")
   chalk(tab, "drum")
   expect tab.count(css(".studied")) == 0
+}
+
+test "a pick counts again when its misunderstanding comes back to the list" {
+  tab = open_tab(classic)
+  chalk(tab, "muffin sofa")
+  tab.click("if it has a U")
+  at_first = marked(tab)
+  expect tab.count(css(".studied")) == 24
+  chalk(tab, "drum")
+  expect marked(tab) == ""
+  chalk(tab, "drum")
+  expect marked(tab) == at_first
 }
 
 test "the marks go when the misunderstanding drops off the list" {
@@ -114,8 +128,6 @@ test "a lesson opens on what's next up his sleeve" {
     expect tab.texts(css("[aria-selected=true]")) == ["Next up his sleeve"]
   }
 }
-
-fn marked(tab: BrowserTab) -> Text { tab.texts(css(".word:has(.studied)")).join(" ") }
 
 const no_one_word = "No one word rules out all of these."
 

@@ -1,5 +1,5 @@
 import test_tabs { BrowserTab, css, open_tab, wait }
-import ../helpers { best_score, chalk, classic, figures, hats, stars_left }
+import ../helpers { best_score, chalk, classic, figures, hats, spoken, squares, stars_left }
 
 with test_tabs
 
@@ -30,6 +30,18 @@ test "after a success, the telescope shows which words are spare" {
   expect hats(tab) == 3 and best_score(tab) == 2
   tab.click("Telescope")
   expect tab.count(css(".sighting")) == 0
+}
+
+test "the telescope has a figure for a word that there's no room to chalk" {
+  tab = open_tab(classic)
+  chalk(tab, "acorn alarm ant apple banana banjo bee bib cactus cheese drum emu")
+  tab.click("Telescope")
+  expect stars_left(tab) == "66" and figures(tab, "otter") == ["−52"]
+  expect tab.is_disabled("Rub out spares")
+  before = (squares(tab), stars_left(tab), spoken(tab))
+  chalk(tab, "otter")
+  expect tab.is_visible("Every square is full. Rub a word out to make room.")
+  expect (squares(tab), stars_left(tab), spoken(tab)) == before
 }
 
 test "a screen reader gets the figures, on the words and on the squares" {
