@@ -3,6 +3,7 @@ import json { Json }
 import ./court { Court }
 import ./lesson { Lesson }
 import ./misunderstandings { misunderstandings_of }
+import ./rule { Rule }
 import ./spares { without_spares }
 import ./topic { Topic }
 import ./words { Word }
@@ -32,6 +33,8 @@ pub data Washed { court: Court, is_helped: Bool, stamp: u32 }
 
 // `rub_out_spares` has the words that showed "spare" in the tab that makes the move.
 pub type Move = chalk(Word) | rub_out(Word) | rub_out_spares(List<Word>) | wash | put_back(Washed)
+
+fn Move.is_scored(self) -> Bool { self is :chalk(_) | :rub_out(_) | :rub_out_spares(_) }
 
 // The player has asked for a hint, or turned the telescope on.
 pub fn Slate.help(edit self) {
@@ -98,28 +101,51 @@ pub fn Slate.play(edit self, topic: Topic, move: Move, is_telescope_on: Bool) {
 
   claim never panics
 
-  word_count = @court.words.size
-  is_unaided = not @is_helped and not is_telescope_on
+  // Each field is worked out from the slate as it was, so their order doesn't matter.
+  court = @court_after(move, topic.secret)
+  has_moved = court != @court
+  lesson = if move.is_scored() { Lesson(topic.secret, court.words) } else { none }
+  earns_rosette =
+    has_moved and not is_telescope_on and lesson is some(it) and @is_worth_a_rosette(topic, it)
+  self = Slate {
+    court,
+    best: @best_after(lesson),
+    stamp: if has_moved { @stamp +% 1 } else { @stamp },
+    is_helped: is_telescope_on or if has_moved { @passes_on_help(move, court) } else { @is_helped },
+    has_rosette: @has_rosette or earns_rosette,
+  }
+}
+
+fn Slate.court_after(self, move: Move, secret: Rule) -> Court {
+  var court = @court
   match move {
-    :chalk(word) => @court.chalk(word)
-    :rub_out(word) => @court.rub_out(word)
-    :rub_out_spares(shown) =>
-      @court = without_spares(@court, shown, misunderstandings_of(topic.secret))
-    :wash => @court = Court()
-    :put_back(washed) => if word_count == 0 and @stamp == washed.stamp { @court = washed.court }
+    :chalk(word) => court.chalk(word)
+    :rub_out(word) => court.rub_out(word)
+    :rub_out_spares(shown) => court = without_spares(court, shown, misunderstandings_of(secret))
+    :wash => court = Court()
+    :put_back(washed) => if court.words.is_empty() and @stamp == washed.stamp {
+      court = washed.court
+    }
   }
 
-  if @court.words.size != word_count {
-    @stamp = @stamp +% 1
-    if @court.words.is_empty() { @is_helped = false }
-    if move is :put_back(washed) and washed.is_helped { @is_helped = true }
-  }
+  court
+}
 
-  if is_telescope_on { @is_helped = true }
-  is_scored = move is (:chalk(_) | :rub_out(_) | :rub_out_spares(_))
-  if is_scored and Lesson(topic.secret, @court.words).is_learned() {
-    @best = min(@court.words.size, @best else @court.words.size)
-    has_moved = @court.words.size != word_count
-    if is_unaided and has_moved and @court.words.size == topic.fewest { @has_rosette = true }
+// `lesson` is none after a move that isn't scored.
+fn Slate.best_after(self, lesson: Lesson?) -> Size? {
+  if lesson is some(it) and it.is_learned() {
+    min(it.examples.size, @best else it.examples.size)
+  } else {
+    @best
   }
+}
+
+// Whether a move that changes the squares to `court` leaves them with help from before.
+fn Slate.passes_on_help(self, move: Move, court: Court) -> Bool {
+  not court.words.is_empty() and (@is_helped or (move is :put_back(washed) and washed.is_helped))
+}
+
+// Whether the lesson would earn the rosette, if it were chalked on this slate.
+pub fn Slate.is_worth_a_rosette(self, topic: Topic, lesson: Lesson) -> Bool {
+  not @is_helped and topic.is_shortest(lesson)
 }

@@ -31,6 +31,11 @@ spec fn teaches(words: [Word], secret: Rule) -> Bool {
   }
 }
 
+// Whether the lesson succeeds, with the fewest words possible.
+pub fn Topic.is_shortest(self, lesson: Lesson) -> Bool {
+  lesson.examples.size == @fewest and lesson.is_learned()
+}
+
 pub const most_hats = 3
 
 // How many times the visitor tips his hat for a lesson that succeeded.

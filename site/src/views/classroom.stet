@@ -61,8 +61,6 @@ pub view Classroom(topic: Topic, number: Int? = none, children: view()) {
     List<Word>()
   }
 
-  live is_perfect = @lesson.is_learned() and @court.words.size == topic.fewest
-
   // A browser may keep a page that's been left just as it was, for the Back button.
   task forget_on_leaving {
     loop {
@@ -132,7 +130,7 @@ pub view Classroom(topic: Topic, number: Int? = none, children: view()) {
           left_count={@left.size}
           is_list_open={edit @is_list_open}
           hint={@hint}
-          can_hint={not @is_perfect}
+          can_hint={not topic.is_shortest(@lesson)}
           fewest={topic.fewest}
           is_telescope_on={@is_telescope_on}
           has_spares={not @spares.is_empty()}

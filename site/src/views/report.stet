@@ -16,12 +16,12 @@ pub view Report(topic: Topic, lesson: Lesson, slate: Slate, children: view()) {
       <p class="praise">
         <Rosette/>
         <b>"All by yourself!"</b>
-        if slate.is_helped or @used != topic.fewest { " " <small>"(won earlier)"</small> }
+        if not slate.is_worth_a_rosette(topic, lesson) { " " <small>"(won earlier)"</small> }
       </p>
     }
     <p class="score">
       <strong>"Taught with {@used.with_noun("word", "words")}. "</strong>
-      if @used == topic.fewest {
+      if topic.is_shortest(lesson) {
         "It can't be done with fewer."
       } else {
         "It can be done with {topic.fewest}. Rub some out and try again?"
