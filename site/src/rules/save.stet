@@ -19,11 +19,23 @@ Unread is Json
 pub fn read_save(text: Str) -> Progress? {
   unread = try json.try_decode<Unread>(text)
   if not unread.slates.text().starts_with("\{") { return none }
-  if read_strictly<Progress>(text) is some(whole) and whole.slates.keys().all(names_a_secret) {
-    return whole
-  }
+  if read_whole(text) is some(whole) { return whole }
 
-  var progress = Progress {}, parts = json.Parts.of(unread.slates.text())
+  var progress = read_each_slate(unread.slates.text())
+  for name in stray_names_in(text) { progress.smudged.add(name) }
+  progress
+}
+
+// This is none if anything is damaged. `read_each_slate` would get the same from a sound save, but
+// it's by this read that stet knows Progress for a saved type, and checks changes to it.
+fn read_whole(text: Str) -> Progress? {
+  whole = try read_strictly<Progress>(text)
+  if whole.slates.keys().all(names_a_secret) { whole } else { none }
+}
+
+// Reads the slates one at a time, so that damage to one costs only that one.
+fn read_each_slate(slates: Str) -> Progress {
+  var progress = Progress {}, parts = json.Parts.of(slates)
   while parts.next_member() is some((code, written)) {
     // If a code comes twice, there's no telling which slate is really its own.
     is_repeated = progress.slates.swap_remove(code) is not none or progress.smudged.has(code)
@@ -33,12 +45,17 @@ pub fn read_save(text: Str) -> Progress? {
     }
   }
 
-  var outermost = json.Parts.of(text)
-  while outermost.next_member() is some((name, _)) {
-    if name != "slates" { progress.smudged.add(name) }
+  progress
+}
+
+// The names that stand beside "slates".
+fn stray_names_in(text: Str) -> List<Text> {
+  var strays = List<Text>(), parts = json.Parts.of(text)
+  while parts.next_member() is some((name, _)) {
+    if name != "slates" { strays.push(name) }
   }
 
-  progress
+  strays
 }
 
 fn read_strictly<T: Json + Owned>(text: Str) -> T? {
@@ -49,24 +66,32 @@ fn names_a_secret(name: Str) -> Bool { secret_with_code(name) is not none }
 
 pub fn Progress.slate_of(self, secret: Rule) -> Slate { @slates.get(secret.code()) else Slate() }
 
-// If the save is smudged, fills in the slates that it lacks and `known` still has.
+// If the save is smudged, fills in the slates that it lacks and `known` still has, so that their
+// smudges no longer count.
 pub fn Progress.mend(edit self, known: Progress) {
   claim every code, slate in old @slates { @slates.get(code) == slate }
   claim (old @smudged).is_empty()
     or every code, slate in known.slates { (old @slates).has(code) or @slates.get(code) == slate }
 
   if @smudged.is_empty() { return }
+  @smudged = smudges_left(@smudged, known.slates.keys().filter(code => not @slates.has(code)))
   for code, slate in known.slates {
-    if @slates.has(code) { continue }
-    @slates[code] = slate
-
-    // If its code isn't among the smudges, then that's what was misspelled.
-    if not @smudged.swap_remove(code) {
-      if @smudged.keys().first_where(name => not names_a_secret(name)) is some(misspelled) {
-        _ = @smudged.swap_remove(misspelled)
-      }
-    }
+    if not @slates.has(code) { @slates[code] = slate }
   }
+}
+
+// The smudges that still stand for a loss, once the slates with these codes are back.
+fn smudges_left(take smudged: Set<Text>, restored: [Text]) -> Set<Text> {
+  for code in restored {
+    if smudged.swap_remove(code) { continue }
+
+    // Its code isn't among them, so that's what was misspelled. It doesn't matter which name it
+    // became, since the player is told only whether any smudge is left.
+    misspelled = smudged.keys().first_where(name => not names_a_secret(name)) else continue
+    _ = smudged.swap_remove(misspelled)
+  }
+
+  smudged
 }
 
 pub fn Progress.play(edit self, topic: Topic, move: Move, is_telescope_on: Bool) {
