@@ -83,7 +83,7 @@ test "a move that's made before a crash's losses have come back doesn't keep the
   expect progress_in(reopened) == progress_in(tab)
 }
 
-test "a backup never undoes a later move, even one by an earlier version or with its count damaged" {
+test "a backup never undoes a later move, even one by an earlier version or with its number damaged" {
   tab = open_tab("/?lesson=2")
   chalk(tab, "sofa")
   wait(5s)

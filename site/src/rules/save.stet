@@ -5,6 +5,9 @@ import ./secrets { secret_with_code }
 import ./slate { Move, Slate }
 import ./topic { Topic }
 
+// Where every version of the page keeps the save, in the browser's local storage.
+pub const save_key = "hopscotch"
+
 // The slates are kept by each secret's code, so they don't depend on the lessons' order. `smudged`
 // has the names of whatever couldn't be read, which the next save leaves out.
 pub data Progress { slates: Map<Text, Slate> = Map(), smudged: Set<Text> = Set() }
