@@ -8,6 +8,7 @@ import ../rules/plan
 import ../rules/rule { Rule }
 import ../rules/slate { Move }
 import ../rules/spares { spares_among }
+import ../rules/stars { Stars }
 import ../rules/telescope { Sighting, sighting_of }
 import ../rules/topic { Topic }
 import ../rules/turn { Turn }
@@ -25,14 +26,14 @@ pub view Classroom(topic: Topic, number: Int? = none, children: view()) {
   live court = @slate.court
   live lesson = Lesson(topic.secret, @court.words)
   live misunderstandings = misunderstandings_of(topic.secret)
-  live left = @misunderstandings.filter(it => it.survives(@court.words))
+  live stars = Stars(@misunderstandings, @court.words)
 
   var last_turn: Turn? = none
   live turn = if @last_turn is some(last) and last.is_latest_on(@slate) { last } else { none }
 
   var listing = Listing.next
   var is_list_open = false
-  live listed = @listing.from(@left)
+  live listed = @listing.from(@stars.left)
 
   // A pick counts only while the notebook lists it, since nothing else explains or clears its
   // marks.
@@ -94,7 +95,7 @@ pub view Classroom(topic: Topic, number: Int? = none, children: view()) {
   }
 
   <main>
-    <Scene lesson={@lesson} turn={@turn} misunderstandings={@misunderstandings}/>
+    <Scene lesson={@lesson} turn={@turn} stars={@stars}/>
     <div class="pavement">
       <Secret topic={topic} number={number} best={@slate.best}/>
       <Squares
@@ -118,8 +119,8 @@ pub view Classroom(topic: Topic, number: Int? = none, children: view()) {
           <Report topic={topic} lesson={@lesson} slate={@slate}>children()</Report>
         } else {
           <Notebook
-            left_count={@left.size}
-            total={@misunderstandings.size}
+            left_count={@stars.left.size}
+            total={@stars.total}
             listing={edit @listing}
             listed={@listed}
             picked={edit @picked}
@@ -127,7 +128,7 @@ pub view Classroom(topic: Topic, number: Int? = none, children: view()) {
           />
         }
         <Aids
-          left_count={@left.size}
+          left_count={@stars.left.size}
           is_list_open={edit @is_list_open}
           hint={@hint}
           can_hint={not topic.is_shortest(@lesson)}

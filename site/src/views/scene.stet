@@ -1,25 +1,24 @@
 // The street, where the visitor says what he thinks and then tries it out.
 import ../hopping { Hop, at_the_start, hops_through }
 import ../rules/lesson { Lesson }
-import ../rules/misunderstandings { Misunderstanding }
+import ../rules/stars { Stars }
 import ../rules/trial { Step, trial_of }
 import ../rules/turn { Turn }
 import ../sound
 import ../speech
 import ./figure { Mood }
 import ./lane { Lane, share_of_lane }
-import ./sky { Backdrop, Stars, daylight }
+import ./sky { Backdrop, Starfield, daylight }
 
 const time_to_think = 900ms
 const time_to_balance = 120ms
 const time_to_recover = 550ms
 
-pub view Scene(lesson: Lesson, turn: Turn?, misunderstandings: [Misunderstanding]) {
+pub view Scene(lesson: Lesson, turn: Turn?, stars: Stars) {
   var hop = at_the_start
   var reached = 0
   var mood = Mood.pondering
   live steps = trial_of(lesson)
-  live left = misunderstandings.count(it => it.survives(lesson.words()))
 
   // The player needn't wait for him. If the examples change, he starts again at once.
   task try_the_guess {
@@ -47,10 +46,10 @@ pub view Scene(lesson: Lesson, turn: Turn?, misunderstandings: [Misunderstanding
   }
 
   <section class="scene" aria-label="The visitor">
-    <Backdrop daylight={daylight(@left, misunderstandings.size)}/>
+    <Backdrop daylight={daylight(stars.left.size, stars.total)}/>
     <div class="stage">
       <div class="street">
-        <Stars all={misunderstandings} chalked={lesson.words()}/>
+        <Starfield stars={stars} word_count={lesson.examples.size}/>
         <Lane steps={@steps} hop={@hop} reached={@reached} mood={@mood}/>
       </div>
       <div

@@ -1,6 +1,5 @@
 // The night sky has a star for each misunderstanding. As they go out, it dawns on the visitor.
-import ../rules/misunderstandings { Misunderstanding }
-import ../rules/words { Word }
+import ../rules/stars { Stars }
 
 // From 0, at midnight, to 1. It's on a log scale, since the first word often puts out half the
 // stars, and the last few are the hard ones.
@@ -24,22 +23,20 @@ fn fraction(number: F64) -> F64 { number - number.floor() }
 // There may be thousands of stars, so they share a path, in which each is a dot.
 fn dots(indexes: [Int]) -> Text { indexes.map(index => "M{position(index)}h0").join("") }
 
-fn still_lit(all: [Misunderstanding], chalked: [Word]) -> List<Int> {
-  List.filled_by(all.size, index => index).filter(index => all[index].survives(chalked))
-}
-
 // The few that he'll think of next shine brightest.
 const bright_count = 12
 
-pub view Stars(all: [Misunderstanding], chalked: [Word]) {
-  live lit = still_lit(all, chalked)
-  live bright = @lit[..min(bright_count, @lit.size)].map(index => index)
-  live put_out = still_lit(all, chalked[..max(chalked.size - 1, 0)])
-    .filter(index => not all[index].survives(chalked))
+// The stars fall afresh whenever `word_count` changes.
+pub view Starfield(stars: Stars, word_count: Int) {
+  live bright = stars.lit[..min(bright_count, stars.lit.size)].map(index => index)
 
   <svg class="stars" viewBox="0 0 760 260" aria-hidden="true">
-    <path class="faint-stars" class.crowded={@lit.size > 300} d={dots(@lit[@bright.size..])}/>
-    <path class="falling-stars" key={chalked.size} d={dots(@put_out)}/>
+    <path
+      class="faint-stars"
+      class.crowded={stars.lit.size > 300}
+      d={dots(stars.lit[@bright.size..])}
+    />
+    <path class="falling-stars" key={word_count} d={dots(stars.falling)}/>
     for index in @bright {
       <g transform="translate({position(index)})">
         <path
