@@ -6,6 +6,9 @@ import ./words { Word }
 // The first two are for a word that isn't chalked, and the others for one that is.
 pub type Sighting = puts_out(Size) | useless | brings_back(Size) | spare
 
+// What it shows on every word.
+pub type Sightings = Map<Word, Sighting>
+
 pub fn sighting_of(word: Word, all: [Misunderstanding], chalked: [Word]) -> Sighting {
   claim (result is :brings_back(_) | :spare) == chalked.has(word)
   claim (result is :useless | :spare) == (result.change() == 0)

@@ -2,6 +2,7 @@
 // help. On a phone they're a bar, which also has the count and a button that unfolds the list.
 import icons { Icon }
 import ../rules/plan { Hint }
+import ./telescope { SparesButton, TelescopeButton, telescope_state }
 
 pub view Aids(
   left_count: Int,
@@ -9,19 +10,11 @@ pub view Aids(
   hint: Hint?,
   can_hint: Bool,
   fewest: Int,
-  is_telescope_on: Bool,
-  has_spares: Bool,
+  telescope: telescope_state,
   is_helped: Bool,
   on.ask,
-  on.switch_telescope,
   on.rub_out_spares,
 ) {
-  // The press disables its own button, which can't then keep the focus.
-  fn rub_out_spares() {
-    on.rub_out_spares()
-    Window.focus("telescope")
-  }
-
   <div class="aids">
     <p class="count">
       <strong>{left_count.with_commas()}</strong>
@@ -41,16 +34,7 @@ pub view Aids(
     if can_hint {
       <button class="small ask" on.click={on.ask()}><Icon name={icons.lightbulb}/>"Hint"</button>
     }
-    // An Enter that's still held from "Rub out spares" mustn't switch it off.
-    <button
-      id="telescope"
-      class="small telescope"
-      aria-pressed={is_telescope_on}
-      on.click={on.switch_telescope()}
-      on.keydown.enter={if event.repeat { event.prevent_default() }}
-    >
-      <Icon name={icons.telescope}/>"Telescope"
-    </button>
+    <TelescopeButton class="small telescope" telescope={telescope}/>
     <p class="helped" role="status">
       if is_helped {
         <span data-tip="These squares can't earn a rosette. Empty them with the telescope off to start afresh.">
@@ -58,10 +42,8 @@ pub view Aids(
         </span>
       }
     </p>
-    if is_telescope_on {
-      <button class="small spares" disabled={not has_spares} on.click={rub_out_spares()}>
-        <Icon name={icons.eraser}/>"Rub out spares"
-      </button>
+    if telescope.sightings is some(sightings) {
+      <SparesButton class="small spares" sightings={sightings} on.press={on.rub_out_spares()}/>
     }
     <p class="hint" role="status">
       match hint {

@@ -9,7 +9,6 @@ import ../rules/rule { Rule }
 import ../rules/slate { Move }
 import ../rules/spares { spares_among }
 import ../rules/stars { Stars }
-import ../rules/telescope { Sighting, sighting_of }
 import ../rules/topic { Topic }
 import ../rules/turn { Turn }
 import ../rules/words { Word }
@@ -18,6 +17,7 @@ import ./notebook { Notebook }
 import ./report { Report }
 import ./scene { Scene }
 import ./squares { Squares }
+import ./telescope { telescope_state }
 import ./word_box { WordBox }
 
 // `children` is the way on, which is shown once the lesson has succeeded.
@@ -49,39 +49,25 @@ pub view Classroom(topic: Topic, number: Int? = none, children: view()) {
     none
   }
 
-  var is_telescope_on = false
-  live sightings = if @is_telescope_on {
-    Map.of(Word.all, word => (word, sighting_of(word, @misunderstandings, @court.words)))
-  } else {
-    Map<Word, Sighting>()
-  }
-
-  live spares = if @is_telescope_on {
-    spares_among(@court.words, @misunderstandings)
-  } else {
-    List<Word>()
-  }
+  live telescope = telescope_state(topic.secret, @misunderstandings, @court.words)
 
   // A browser may keep a page that's been left just as it was, for the Back button.
   task forget_on_leaving {
     loop {
       await Window.wait_for(["pagehide"])
       @last_turn = none
-      @is_telescope_on = false
+      @telescope.switch_off()
       @listing = :next
     }
   }
 
-  fn play(move: Move) { @last_turn = progress.play(topic, move, @is_telescope_on) }
+  fn play(move: Move) {
+    @last_turn = progress.play(topic, move, @telescope.sightings is not none)
+  }
 
   fn ask_for_hint() {
     progress.help(topic.secret)
     @asked_about = @court.words
-  }
-
-  fn switch_telescope() {
-    @is_telescope_on = not @is_telescope_on
-    if @is_telescope_on { progress.help(topic.secret) }
   }
 
   fn choose(word: Word) {
@@ -101,7 +87,7 @@ pub view Classroom(topic: Topic, number: Int? = none, children: view()) {
       <Squares
         examples={@lesson.examples}
         tallies={ruled_out_by_each(@misunderstandings, @court.words)}
-        sightings={@sightings}
+        sightings={@telescope.sightings}
         washed={@turn?.washed()}
         on.rub_out={play(:rub_out(value))}
         on.clear={play(:wash)}
@@ -110,7 +96,7 @@ pub view Classroom(topic: Topic, number: Int? = none, children: view()) {
       <WordBox
         lesson={@lesson}
         marked={@marked}
-        sightings={@sightings}
+        sightings={@telescope.sightings}
         hinted={@hint?.word()}
         on.choose={choose(value)}
       />
@@ -133,12 +119,10 @@ pub view Classroom(topic: Topic, number: Int? = none, children: view()) {
           hint={@hint}
           can_hint={not topic.is_shortest(@lesson)}
           fewest={topic.fewest}
-          is_telescope_on={@is_telescope_on}
-          has_spares={not @spares.is_empty()}
+          telescope={@telescope}
           is_helped={@slate.is_helped}
           on.ask={ask_for_hint()}
-          on.switch_telescope={switch_telescope()}
-          on.rub_out_spares={play(:rub_out_spares(@spares))}
+          on.rub_out_spares={play(:rub_out_spares(spares_among(@court.words, @misunderstandings)))}
         />
       </aside>
     </div>

@@ -1,7 +1,7 @@
 // The hopscotch court, with an example in each square that's been used.
 import ../rules/court { square_count }
 import ../rules/slate { Washed }
-import ../rules/telescope { Sighting }
+import ../rules/telescope { Sighting, Sightings }
 import ../rules/visitor { Example }
 import ../rules/words { Word }
 import ./chalk { Chalk, Mark, label }
@@ -12,12 +12,12 @@ const outlines: List<Literal> = [
   "M0 2Q50 1 98 3Q97 22 99 41Q50 43 3 43Q1 22 2 0",
 ]
 
-// `tallies` says how many misunderstandings each example has ruled out. `sightings` is empty unless
-// the telescope is on, and `washed` is what can be put back.
+// `tallies` says how many misunderstandings each example has ruled out. `washed` is what can be put
+// back.
 pub view Squares(
   examples: [Example],
   tallies: [Int],
-  sightings: Map<Word, Sighting>,
+  sightings: Sightings?,
   washed: Washed?,
   on.rub_out: Word,
   on.clear,
@@ -36,7 +36,7 @@ pub view Squares(
               key={example.word}
               example={example}
               tally={tallies[at]}
-              sighting={sightings.get(example.word)}
+              sighting={sightings?.get(example.word)}
               on.click={on.rub_out(example.word)}
             />
           } else {

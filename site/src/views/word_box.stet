@@ -1,14 +1,13 @@
 // The vocabulary, sorted by the secret into allowed and forbidden words.
 import ../rules/lesson { Lesson }
-import ../rules/telescope { Sighting }
+import ../rules/telescope { Sighting, Sightings }
 import ../rules/words { Word }
 import ./chalk { Chalk, Mark, label }
 
-// `sightings` is empty unless the telescope is on.
 pub view WordBox(
   lesson: Lesson,
   marked: [Word],
-  sightings: Map<Word, Sighting>,
+  sightings: Sightings?,
   hinted: Word?,
   on.choose: Word,
 ) {
@@ -23,7 +22,7 @@ pub view WordBox(
               lesson={lesson}
               word={word}
               is_studied={marked.has(word)}
-              sighting={sightings.get(word)}
+              sighting={sightings?.get(word)}
               class.hinted={hinted == word}
               on.click={on.choose(word)}
             />
