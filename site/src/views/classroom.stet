@@ -2,18 +2,15 @@
 import widgets/toasts
 import ../progress
 import ../rules/lesson { Lesson }
-import ../rules/lists { Listing, marked_for }
 import ../rules/misunderstandings { misunderstandings_of, ruled_out_by_each }
-import ../rules/plan
-import ../rules/rule { Rule }
 import ../rules/slate { Move }
 import ../rules/spares { spares_among }
 import ../rules/stars { Stars }
 import ../rules/topic { Topic }
 import ../rules/turn { Turn }
 import ../rules/words { Word }
-import ./aids { Aids }
-import ./notebook { Notebook }
+import ./aids { Aids, PhoneExtras, hint_state }
+import ./notebook { Notebook, list_state }
 import ./report { Report }
 import ./scene { Scene }
 import ./squares { Squares }
@@ -31,24 +28,9 @@ pub view Classroom(topic: Topic, number: Int? = none, children: view()) {
   var last_turn: Turn? = none
   live turn = if @last_turn is some(last) and last.is_latest_on(@slate) { last } else { none }
 
-  var listing = Listing.next
   var is_list_open = false
-  live listed = @listing.from(@stars.left)
-
-  // A pick counts only while the notebook lists it, since nothing else explains or clears its
-  // marks.
-  var picked = Set<Rule>()
-  live marked = marked_for(@listed.filter(it => @picked.has(it.rule)))
-
-  // A hint is for the squares as they were when it was asked for. If they come back unhelped, it
-  // has to be asked for again.
-  var asked_about: List<Word>? = none
-  live hint = if @slate.is_helped and @asked_about == @court.words {
-    plan.hint(@misunderstandings, @court.words, topic.fewest)
-  } else {
-    none
-  }
-
+  live lists = list_state(@stars.left)
+  live hints = hint_state(topic, @misunderstandings)
   live telescope = telescope_state(topic.secret, @misunderstandings, @court.words)
 
   // A browser may keep a page that's been left just as it was, for the Back button.
@@ -57,7 +39,7 @@ pub view Classroom(topic: Topic, number: Int? = none, children: view()) {
       await Window.wait_for(["pagehide"])
       @last_turn = none
       @telescope.switch_off()
-      @listing = :next
+      @lists.choose(:next)
     }
   }
 
@@ -65,9 +47,8 @@ pub view Classroom(topic: Topic, number: Int? = none, children: view()) {
     @last_turn = progress.play(topic, move, @telescope.sightings is not none)
   }
 
-  fn ask_for_hint() {
-    progress.help(topic.secret)
-    @asked_about = @court.words
+  fn rub_out_spares() {
+    play(:rub_out_spares(spares_among(@court.words, @misunderstandings)))
   }
 
   fn choose(word: Word) {
@@ -95,35 +76,26 @@ pub view Classroom(topic: Topic, number: Int? = none, children: view()) {
       />
       <WordBox
         lesson={@lesson}
-        marked={@marked}
+        marked={@lists.marked}
         sightings={@telescope.sightings}
-        hinted={@hint?.word()}
+        hinted={@hints.hint?.word()}
         on.choose={choose(value)}
       />
       <aside class.learned={@lesson.is_learned()} class.open={@is_list_open}>
         if @lesson.is_learned() {
           <Report topic={topic} lesson={@lesson} slate={@slate}>children()</Report>
         } else {
-          <Notebook
-            left_count={@stars.left.size}
-            total={@stars.total}
-            listing={edit @listing}
-            listed={@listed}
-            picked={edit @picked}
-            has_marks={not @marked.is_empty()}
-          />
+          <Notebook stars={@stars} lists={@lists}/>
         }
         <Aids
-          left_count={@stars.left.size}
-          is_list_open={edit @is_list_open}
-          hint={@hint}
+          hints={@hints}
           can_hint={not topic.is_shortest(@lesson)}
-          fewest={topic.fewest}
           telescope={@telescope}
           is_helped={@slate.is_helped}
-          on.ask={ask_for_hint()}
-          on.rub_out_spares={play(:rub_out_spares(spares_among(@court.words, @misunderstandings)))}
-        />
+          on.rub_out_spares={rub_out_spares()}
+        >
+          <PhoneExtras left_count={@stars.left.size} is_list_open={edit @is_list_open}/>
+        </Aids>
       </aside>
     </div>
   </main>

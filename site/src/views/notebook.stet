@@ -1,52 +1,64 @@
 // The misunderstandings that are left, with a few of them spelled out.
 import widgets/tabs
-import ../rules/lists { Listing }
+import ../rules/lists { Listing, marked_for }
 import ../rules/misunderstandings { Misunderstanding }
 import ../rules/rule { Rule }
+import ../rules/stars { Stars }
 
-pub view Notebook(
-  left_count: Int,
-  total: Int,
-  edit listing: Listing,
-  listed: [Misunderstanding],
-  edit picked: Set<Rule>,
-  has_marks: Bool,
-) {
-  // His guess isn't up his sleeve, but it may be among the hardest.
-  live unlisted = left_count - listed.size - if @listing == :next { 1 } else { 0 }
-  live is_hopeless = not has_marks and listed.any(it => @picked.has(it.rule))
+// Which list is chosen, what's picked from it, and which words that marks.
+pub helper list_state(left: [Misunderstanding]) {
+  pub var listing = Listing.next
+  pub var picked = Set<Rule>()
+  pub live listed = @listing.from(left)
 
-  fn toggle(rule: Rule) {
+  // A pick counts only while the notebook lists it, since nothing else explains or clears its
+  // marks.
+  pub live listed_picks = @listed.filter(it => @picked.has(it.rule))
+  pub live marked = marked_for(@listed_picks)
+
+  pub fn choose(choice: Listing) { @listing = choice }
+
+  pub fn toggle(rule: Rule) {
     if not @picked.swap_remove(rule) { @picked.add(rule) }
   }
+}
+
+pub view Notebook(stars: Stars, lists: list_state) {
+  // His guess isn't up his sleeve, but it may be among the hardest.
+  live unlisted = stars.left.size - lists.listed.size - if lists.listing == :next { 1 } else { 0 }
+  live is_hopeless = lists.marked.is_empty() and not lists.listed_picks.is_empty()
 
   <section class="notebook" aria-label="Misunderstandings">
     <h2>
-      <strong>{left_count.with_commas()}</strong>
-      " of {total.with_noun("misunderstanding", "misunderstandings")} left"
+      <strong>{stars.left.size.with_commas()}</strong>
+      " of {stars.total.with_noun("misunderstanding", "misunderstandings")} left"
     </h2>
     <p class="note">"Each is a star. Put them all out, and it will dawn on him."</p>
     <tabs.Tabs
       id="lists"
       aria-label="Lists"
       items={Listing.all}
-      selected={@listing}
-      on.select={@listing = value}
+      selected={lists.listing}
+      on.select={lists.choose(value)}
     >
       view label(choice) { {choice.title} }
     </tabs.Tabs>
     <tabs.Panel id="lists">
-      if listed.is_empty() {
+      if lists.listed.is_empty() {
         <h3>"His guess is the last one. Any word with a yellow dot will do it."</h3>
       } else {
         <h3 class="lead">"A word is allowed…"</h3>
         <ul>
-          for it in listed key it.rule {
+          for it in lists.listed key it.rule {
             <li>
-              <button class="plain" aria-pressed={@picked.has(it.rule)} on.click={toggle(it.rule)}>
+              <button
+                class="plain"
+                aria-pressed={lists.picked.has(it.rule)}
+                on.click={lists.toggle(it.rule)}
+              >
                 <span>
                   <span class="phrase">{it.rule.phrase()}</span>
-                  if @listing == :hardest {
+                  if lists.listing == :hardest {
                     " " <small>"({it.mistakes.size().with_noun("word", "words")})"</small>
                   }
                 </span>
