@@ -41,7 +41,7 @@ dialog h2 { color: var(--yellow-chalk) }
 .allowed { --tone: var(--green-chalk) }
 .forbidden { --tone: var(--pink-chalk) }
 
-.lettering, .mark {
+.lettering, .tick-or-cross {
   fill: none;
   stroke: currentColor;
   stroke-width: 1.9;
@@ -50,7 +50,7 @@ dialog h2 { color: var(--yellow-chalk) }
 }
 
 .chalk { display: block; height: 1.1em; width: auto; max-width: 100%; overflow: visible }
-.mark { width: 1em; height: 1em; stroke-width: 2.6 }
+.tick-or-cross { width: 1em; height: 1em; stroke-width: 2.6 }
 
 /* A word in a square is written stroke by stroke. */
 .example .lettering path { stroke-dasharray: 1 2; animation: write 220ms linear backwards }

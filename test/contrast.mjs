@@ -10,12 +10,12 @@ import { withTab } from "./chromium.mjs";
 const kinds = [
   { selector: "test-text" },
   { selector: ".lettering, .faint-stars" },
-  { selector: ".dot, .mark, .outline, .bright-star, .earned" },
+  { selector: ".dot, .tick-or-cross, .outline, .bright-star, .earned" },
   { selector: ".slab, .rosette" },
   { selector: ".hinted", hiding: "box-shadow: none !important" },
   { selector: ":focus-visible", hiding: "outline: none !important" },
   { selector: ".notebook li button", part: "::before" },
-  { selector: "svg:not(.lane, .town, .stars, .chalk, .mark, .outline, .hats, .rosette), .figure" },
+  { selector: "svg:not(.lane, .town, .stars, .chalk, .tick-or-cross, .outline, .hats, .rosette), .figure" },
 ];
 
 // This runs in the page, and takes its measurements from the pictures that it's given.
@@ -133,7 +133,7 @@ await withTab(process.env.SITE, async ({ send, run, visit, setScreen, press }) =
   await run(stopTheClock);
   await press("sofa", "if it has a U");
   assert.equal(await run(() => document.querySelectorAll(".test-square:not(.passed)").length), 5);
-  await check("before he hops", ["test-word", "key > dot", "studied", "tally", "faint-stars"]);
+  await check("before he hops", ["test-word", "key > dot", "marked", "tally", "faint-stars"]);
 
   await visit("/?lesson=7&again");
   await press("if it has a U", "Telescope", "List", "Hint");

@@ -87,10 +87,10 @@ test "the last lesson can be studied on a small phone" {
   hardest = "if it has at most four letters or its vowels and consonants take turns (1 word)"
   expect tab.texts(css(".notebook li")).first() == hardest
   tab.tap(hardest)
-  expect tab.texts(css(".word:has(.studied) .sr-only")) == ["banana"]
+  expect tab.texts(css(".word:has(.marked) .sr-only")) == ["banana"]
   tab.tap("List")
   expect not tab.is_visible(css(".notebook"))
-    and tab.texts(css(".word:has(.studied) .sr-only")) == ["banana"]
+    and tab.texts(css(".word:has(.marked) .sr-only")) == ["banana"]
 }
 
 test "the last word can be reached with the list open" {

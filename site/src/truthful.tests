@@ -6,7 +6,7 @@ import ./helpers { chalk, figures, guess, hats, squares }
 import ./rules/english { words_allowed }
 import ./rules/plain_game { PlainVisitor }
 import ./rules/words { Word }
-import ./views/handwriting { caption_in, mark_in, writing_in }
+import ./views/handwriting { caption_in, tick_or_cross_in, writing_in }
 
 with test_tabs
 
@@ -21,9 +21,9 @@ fn expect_true_squares(tab: BrowserTab, chalked: [Word]) {
     == names(Word.all.filter(word => not allowed.has(word)))
   expect squares(tab) == names(chalked)
   for at, word in chalked {
-    (label, mark) = if allowed.has(word) { ("allowed", "✓") } else { ("forbidden", "✗") }
+    (label, sign) = if allowed.has(word) { ("allowed", "✓") } else { ("forbidden", "✗") }
     square = ".court li:nth-child({at + 1}) .{label}"
-    expect mark_in(tab, square) == mark and writing_in(tab, square) == word.name
+    expect tick_or_cross_in(tab, square) == sign and writing_in(tab, square) == word.name
     expect tab.is_visible("Rub out {word.name}, {label}")
   }
 }
@@ -115,7 +115,7 @@ fn expect_true_marks(tab: BrowserTab) {
     not pressed.is_empty() and pressed.all(rule => rule.has(word) != allowed.has(word))
   })
 
-  expect tab.texts(css(".word:has(.studied)")).sorted() == names(marked)
+  expect tab.texts(css(".word:has(.marked)")).sorted() == names(marked)
   expect tab.is_visible("No one word rules out all of these.")
     == (marked.is_empty() and not pressed.is_empty())
 }

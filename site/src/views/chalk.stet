@@ -63,14 +63,10 @@ pub view Chalk(text: Str) {
   <span class="sr-only">{text}</span>
 }
 
-// A tick or a cross, so that allowed and forbidden differ by more than their color.
-pub fn mark_strokes(is_allowed: Bool) -> Literal {
-  if is_allowed { "M-6 0L-2 5L7 -6" } else { "M-5 -5L5 5M5 -5L-5 5" }
-}
-
-pub view Mark(is_allowed: Bool) {
-  <svg class="mark" viewBox="-9 -9 18 18" aria-hidden="true">
-    <path d={mark_strokes(is_allowed)}/>
+// With this, allowed and forbidden differ by more than their color.
+pub view TickOrCross(is_allowed: Bool) {
+  <svg class="tick-or-cross" viewBox="-9 -9 18 18" aria-hidden="true">
+    <path d={if is_allowed { "M-6 0L-2 5L7 -6" } else { "M-5 -5L5 5M5 -5L-5 5" }}/>
   </svg>
 }
 

@@ -1,7 +1,7 @@
 import test_tabs { css, open_tab, wait }
 import ../helpers { chalk, classic }
 import ../rules/words { Word }
-import ./handwriting { caption_in, mark_in, writing_in }
+import ./handwriting { caption_in, tick_or_cross_in, writing_in }
 
 with test_tabs
 
@@ -29,9 +29,10 @@ test "an allowed word has a tick, and a forbidden one has a cross" {
   tab = open_tab(classic)
   chalk(tab, "muffin pizza")
   (first, second) = (".court li:nth-child(1) .allowed", ".court li:nth-child(2) .forbidden")
-  expect (mark_in(tab, first), writing_in(tab, first)) == ("✓", "muffin")
-  expect (mark_in(tab, second), writing_in(tab, second)) == ("✗", "pizza")
-  expect mark_in(tab, ".heap.allowed h3") == "✓" and mark_in(tab, ".heap.forbidden h3") == "✗"
+  expect (tick_or_cross_in(tab, first), writing_in(tab, first)) == ("✓", "muffin")
+  expect (tick_or_cross_in(tab, second), writing_in(tab, second)) == ("✗", "pizza")
+  expect tick_or_cross_in(tab, ".heap.allowed h3") == "✓"
+    and tick_or_cross_in(tab, ".heap.forbidden h3") == "✗"
 }
 
 test "each test square has its own word, and then says what he did there" {

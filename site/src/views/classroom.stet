@@ -71,7 +71,7 @@ pub view Classroom(topic: Topic, number: Int? = none, children: view()) {
         sightings={@telescope.sightings}
         washed={@turn?.washed()}
         on.rub_out={play(:rub_out(value))}
-        on.clear={play(:wash)}
+        on.wash={play(:wash)}
         on.put_back={play(:put_back(value))}
       />
       <WordBox

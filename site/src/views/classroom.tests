@@ -31,7 +31,7 @@ test "each word goes in the next square with its true label, and he guesses agai
   expect guess(tab) == "A word is allowed if I could eat it."
 }
 
-test "the words that he has wrong are marked" {
+test "the words that he has wrong have yellow dots" {
   tab = open_tab(classic)
   expect tab.count(css(".forbidden .word.mistaken")) == 48
   expect tab.count(css(".allowed .word.mistaken")) == 0

@@ -56,6 +56,6 @@ pub fn caption_in(tab: BrowserTab, selector: Str) -> Text {
     .join(" ")
 }
 
-pub fn mark_in(tab: BrowserTab, selector: Str) -> Text {
-  reading_of(strokes_at(tab, "{selector} .mark path"))
+pub fn tick_or_cross_in(tab: BrowserTab, selector: Str) -> Text {
+  reading_of(strokes_at(tab, "{selector} .tick-or-cross path"))
 }

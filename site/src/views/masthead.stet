@@ -8,7 +8,7 @@ import ./help { Help }
 import ./report { Hats, Rosette }
 
 pub view Masthead(current: Int?, on.make_up) {
-  var is_helping = false
+  var is_how_to_play_open = false
 
   <header class="masthead">
     <h1><Chalk text="teaching the visitor hopscotch"/></h1>
@@ -37,12 +37,12 @@ pub view Masthead(current: Int?, on.make_up) {
       <Tool label="Sound" aria-pressed={sound.is_on} on.click={sound.toggle()}>
         <Icon name={if sound.is_on { icons.volume_2 } else { icons.volume_x }}/>
       </Tool>
-      <Tool label="How to play" on.click={@is_helping = true}>
+      <Tool label="How to play" on.click={@is_how_to_play_open = true}>
         <Icon name={icons.circle_question_mark}/>
       </Tool>
     </div>
   </header>
-  if @is_helping { <Help on.close={@is_helping = false}/> }
+  if @is_how_to_play_open { <Help on.close={@is_how_to_play_open = false}/> }
 }
 
 view Tool(label: Str, children: view(), ...button) {

@@ -8,7 +8,7 @@ fn star_count(tab: BrowserTab) -> Int {
   tab.count(css(".bright-star")) + faint.bytes.count(byte => byte == 'M')
 }
 
-fn marked(tab: BrowserTab) -> Text { tab.texts(css(".word:has(.studied)")).join(" ") }
+fn marked(tab: BrowserTab) -> Text { tab.texts(css(".word:has(.marked)")).join(" ") }
 
 test "the count, the stars and the squares' tallies all add up" {
   tab = open_tab(classic)
@@ -49,14 +49,14 @@ test "picking a misunderstanding marks the words that rule it out, until one doe
   tab = open_tab(classic)
   chalk(tab, "muffin sofa")
   tab.click("if it has a U")
-  expect tab.texts(css(".forbidden .word:has(.studied)")).join(" ")
+  expect tab.texts(css(".forbidden .word:has(.marked)")).join(" ")
     == "cactus drum emu iguana octopus puddle pup sausage soup trumpet tuba turnip walrus"
-  expect tab.count(css(".allowed .word:has(.studied)")) == 11
+  expect tab.count(css(".allowed .word:has(.marked)")) == 11
   tab.click("if it has a U")
-  expect tab.count(css(".studied")) == 0
+  expect tab.count(css(".marked")) == 0
   tab.click("if it has a U")
   chalk(tab, "drum")
-  expect tab.count(css(".studied")) == 0
+  expect tab.count(css(".marked")) == 0
 }
 
 test "a pick counts again when its misunderstanding comes back to the list" {
@@ -64,7 +64,7 @@ test "a pick counts again when its misunderstanding comes back to the list" {
   chalk(tab, "muffin sofa")
   tab.click("if it has a U")
   at_first = marked(tab)
-  expect tab.count(css(".studied")) == 24
+  expect tab.count(css(".marked")) == 24
   chalk(tab, "drum")
   expect marked(tab) == ""
   chalk(tab, "drum")
@@ -75,20 +75,20 @@ test "the marks go when the misunderstanding drops off the list" {
   tab = open_tab(classic)
   chalk(tab, "muffin sofa")
   tab.click("if it has a U")
-  expect tab.count(css(".studied")) == 24
+  expect tab.count(css(".marked")) == 24
   tab.click("Wash it all away")
   expect not tab.is_visible("if it has a U")
-  expect tab.count(css(".studied")) == 0
+  expect tab.count(css(".marked")) == 0
 }
 
 test "the marks go when the misunderstanding becomes his guess" {
   tab = open_tab(classic)
   chalk(tab, "muffin sofa")
   tab.click("if it would fit under my hat")
-  expect tab.count(css(".studied")) == 28
+  expect tab.count(css(".marked")) == 28
   chalk(tab, "bell")
   expect tab.texts(css(".guess strong")) == ["if it would fit under my hat"]
-  expect tab.count(css(".studied")) == 0
+  expect tab.count(css(".marked")) == 0
 }
 
 test "“Hardest to rule out” has the four that the fewest words rule out" {
@@ -111,7 +111,7 @@ test "his guess is among the hardest, even when it's the last one" {
   tab.click("Hardest to rule out")
   expect tab.texts(css(".notebook .phrase")) == tab.texts(css(".guess strong"))
   tab.click(css(".notebook li button"))
-  expect tab.texts(css(".word:has(.studied)")) == tab.texts(css(".word.mistaken"))
+  expect tab.texts(css(".word:has(.marked)")) == tab.texts(css(".word.mistaken"))
 }
 
 test "a lesson opens on what's next up his sleeve" {
@@ -156,7 +156,7 @@ test "a pick in one list doesn't count while the other is chosen" {
   tab.click("Hardest to rule out")
   expect marked(tab) == "" and not tab.is_visible(no_one_word)
   tab.click("if it has a double letter (11 words)")
-  expect tab.count(css(".studied")) == 11
+  expect tab.count(css(".marked")) == 11
   tab.click("Next up his sleeve")
   expect marked(tab) == both
 }

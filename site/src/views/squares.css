@@ -46,7 +46,7 @@ li { position: relative; display: grid; grid-area: calc(9 - var(--row)) / var(--
 
 .tally { display: flex; align-items: center; gap: 5px; font-size: 11px; line-height: 1.2 }
 .sighted { color: var(--chalk); font-size: 12px; line-height: 1.1 }
-.sighted :global(.mark) { color: var(--tone) }
+.sighted :global(.tick-or-cross) { color: var(--tone) }
 .example:hover { background: color-mix(in srgb, var(--tone) 5%, transparent) }
 .example:hover :global(.chalk) { filter: blur(.7px); opacity: .7 }
 
@@ -68,5 +68,5 @@ li { position: relative; display: grid; grid-area: calc(9 - var(--row)) / var(--
 @media (forced-colors: active) {
   .outline { stroke: CanvasText; opacity: 1 }
   .square-number { opacity: 1 }
-  .sighted :global(.mark) { color: inherit }
+  .sighted :global(.tick-or-cross) { color: inherit }
 }

@@ -4,7 +4,7 @@ import ../rules/slate { Washed }
 import ../rules/telescope { Sighting, Sightings }
 import ../rules/visitor { Example }
 import ../rules/words { Word }
-import ./chalk { Chalk, Mark, label }
+import ./chalk { Chalk, TickOrCross, label }
 
 const outlines: List<Literal> = [
   "M2 3Q50 0 99 2Q97 22 98 43Q50 41 1 42Q4 22 3 0",
@@ -20,7 +20,7 @@ pub view Squares(
   sightings: Sightings?,
   washed: Washed?,
   on.rub_out: Word,
-  on.clear,
+  on.wash,
   on.put_back: Washed,
 ) {
   <section class="court" aria-label="Your squares">
@@ -49,7 +49,7 @@ pub view Squares(
     <button
       class="ghost small"
       disabled={examples.is_empty() and washed is none}
-      on.click={if washed is some(words) { on.put_back(words) } else { on.clear() }}
+      on.click={if washed is some(words) { on.put_back(words) } else { on.wash() }}
     >
       if washed is none { "Wash it all away" } else { "Put them back" }
     </button>
@@ -68,7 +68,7 @@ view Chalked(example: Example, tally: Int, sighting: Sighting?, ...button) {
     ...
   >
     <span class="tally" class.sighted={sighting is not none}>
-      <Mark is_allowed={example.is_allowed}/>
+      <TickOrCross is_allowed={example.is_allowed}/>
       if sighting is some(seen) { {seen.figure()} } else { "{tally.with_commas()} ★" }
     </span>
     <Chalk text={example.word.name}/>

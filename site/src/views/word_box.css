@@ -39,7 +39,7 @@ h3 {
 .dot { display: inline-block; width: 6px; height: 6px; border-radius: 50% }
 .dot.mistaken { background: var(--yellow-chalk) }
 .word .dot { position: absolute; top: 0; right: 0 }
-.word .dot.studied { top: auto; bottom: 0; border-radius: 0; background: var(--blue-chalk); rotate: 45deg }
+.word .dot.marked { top: auto; bottom: 0; border-radius: 0; background: var(--blue-chalk); rotate: 45deg }
 
 .key {
   position: absolute;
@@ -70,5 +70,5 @@ h3 {
   .dot { forced-color-adjust: none; width: 7px; height: 7px }
   .dot.mistaken { background: color-mix(in srgb, gold 55%, CanvasText) }
   .word .dot { top: 1px; right: 1px }
-  .word .dot.studied { right: 2px; bottom: 2px; background: color-mix(in srgb, dodgerblue 70%, CanvasText) }
+  .word .dot.marked { right: 2px; bottom: 2px; background: color-mix(in srgb, dodgerblue 70%, CanvasText) }
 }

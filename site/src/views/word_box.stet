@@ -2,7 +2,7 @@
 import ../rules/lesson { Lesson }
 import ../rules/telescope { Sighting, Sightings }
 import ../rules/words { Word }
-import ./chalk { Chalk, Mark, label }
+import ./chalk { Chalk, TickOrCross, label }
 
 pub view WordBox(
   lesson: Lesson,
@@ -15,13 +15,13 @@ pub view WordBox(
     for is_allowed in [true, false] {
       words = Word.all.filter(word => lesson.secret.allows(word) == is_allowed)
       <div class="heap {label(is_allowed)}">
-        <h3><Mark is_allowed={is_allowed}/>"{words.size} {label(is_allowed)}"</h3>
+        <h3><TickOrCross is_allowed={is_allowed}/>"{words.size} {label(is_allowed)}"</h3>
         <div class="words">
           for word in words {
             <WordButton
               lesson={lesson}
               word={word}
-              is_studied={marked.has(word)}
+              is_marked={marked.has(word)}
               sighting={sightings?.get(word)}
               class.hinted={hinted == word}
               on.click={on.choose(word)}
@@ -34,9 +34,9 @@ pub view WordBox(
   </section>
 }
 
-view WordButton(lesson: Lesson, word: Word, is_studied: Bool, sighting: Sighting?, ...button) {
+view WordButton(lesson: Lesson, word: Word, is_marked: Bool, sighting: Sighting?, ...button) {
   live is_mistaken = lesson.is_wrong_about(word)
-  live about = "{sighting?.description() else ""} {description(@is_mistaken, is_studied)}"
+  live about = "{sighting?.description() else ""} {description(@is_mistaken, is_marked)}"
 
   <button
     class="plain word"
@@ -50,12 +50,12 @@ view WordButton(lesson: Lesson, word: Word, is_studied: Bool, sighting: Sighting
       <span class="sighting" aria-hidden="true">{seen.figure()}</span>
     }
     if @is_mistaken { <span class="dot mistaken"></span> }
-    if is_studied { <span class="dot studied"></span> }
+    if is_marked { <span class="dot marked"></span> }
   </button>
 }
 
-// What the dots say, for someone who can't see them.
-table description(is_mistaken: Bool, is_studied: Bool) -> Str {
+// What the dot and the mark say, for someone who can't see them.
+table description(is_mistaken: Bool, is_marked: Bool) -> Str {
   true  | true  => "He has this word wrong, and it rules out every misunderstanding you picked."
   true  | false => "He has this word wrong."
   false | true  => "It rules out every misunderstanding you picked."

@@ -14,7 +14,7 @@ test "his mistakes have yellow dots, and those of a picked misunderstanding have
   tab = open_tab(classic)
   chalk(tab, "muffin sofa")
   tab.click("if it has a U")
-  expect tab.count(css(".word .dot.mistaken")) == 21 and tab.count(css(".word .dot.studied")) == 24
+  expect tab.count(css(".word .dot.mistaken")) == 21 and tab.count(css(".word .dot.marked")) == 24
   expect rule_for(".dot.mistaken").contains("background: var(--yellow-chalk)")
-  expect rule_for(".word .dot.studied").contains("background: var(--blue-chalk)")
+  expect rule_for(".word .dot.marked").contains("background: var(--blue-chalk)")
 }
