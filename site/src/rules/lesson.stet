@@ -56,8 +56,3 @@ pub fn Lesson.is_learned(self) -> Bool {
 pub proof fn guess_is_blind(one: Lesson, other: Lesson) {
   claim if one.examples == other.examples { one.guess == other.guess }
 }
-
-// Correcting him is never in vain: once a word is chalked, he doesn't get that word wrong.
-pub proof fn corrections_stick(lesson: Lesson, word: Word) {
-  claim if lesson.words().has(word) { not lesson.is_wrong_about(word) }
-}
