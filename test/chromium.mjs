@@ -70,10 +70,11 @@ async function openTab(command, origin) {
     return reply.result.value;
   }
 
+  // The page that's being left is labeled, since it may have the same address as the new one.
   async function visit(path) {
-    const url = origin + path;
-    await send("Page.navigate", { url });
-    while (!(await run(url => location.href === url && document.readyState === "complete", url)));
+    await run(() => (window.isBeingLeft = true));
+    await send("Page.navigate", { url: origin + path });
+    while (await run(() => window.isBeingLeft || document.readyState !== "complete"));
   }
 
   // A theme is "dark" or "light", for high contrast, or else "none".

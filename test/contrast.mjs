@@ -4,6 +4,7 @@
 import assert from "node:assert/strict";
 import { setTimeout as sleep } from "node:timers/promises";
 import { withTab } from "./chromium.mjs";
+import { addPixelTools } from "./pixels.mjs";
 
 // Kinds that overlap have to be hidden apart. The first has all the text, and the last has any
 // drawing that isn't named, so what's added to the page later is covered too.
@@ -20,18 +21,6 @@ const kinds = [
 
 // This runs in the page, and takes its measurements from the pictures that it's given.
 function addRuler() {
-  const linear = part => (part <= 10 ? part / 3295 : ((part / 255 + 0.055) / 1.055) ** 2.4);
-  const light = (data, at) =>
-    0.2126 * linear(data[at]) + 0.7152 * linear(data[at + 1]) + 0.0722 * linear(data[at + 2]) + 0.05;
-
-  async function penFor(png) {
-    const bytes = Uint8Array.from(atob(png), letter => letter.charCodeAt(0));
-    const picture = await createImageBitmap(new Blob([bytes]));
-    const pen = new OffscreenCanvas(picture.width, picture.height).getContext("2d", { willReadFrequently: true });
-    pen.drawImage(picture, 0, 0);
-    return pen;
-  }
-
   // Each text gets an element of its own, which has no box, so that it can be hidden alone.
   const walker = document.createTreeWalker(document.querySelector(".page"), NodeFilter.SHOW_TEXT);
   const texts = [];
@@ -55,23 +44,19 @@ function addRuler() {
   window.ruler = {
     setStyles: text => sheet.replaceSync(text),
 
-    // Gives each match's name, and how many of its pixels have WCAG's contrast of 3 with what's
-    // behind them.
+    // Gives each match's name, and how many of its pixels stand out from what's behind them.
     async measure(selector, shown, hidden) {
-      const pens = await Promise.all([shown, hidden].map(penFor));
+      const pictures = await Promise.all([shown, hidden].map(pixels.decode));
       const matches = [...document.querySelectorAll(selector)]
         .filter(it => !it.closest(".sr-only, :disabled") && boxOf(it).width > 0);
       return matches.map(element => {
+        // A ring or an outline lies just outside its element's box.
         const { x, y, width, height } = boxOf(element);
-        const [ink, ground] = pens.map(pen => pen.getImageData(x - 3, y - 3, width + 7, height + 7).data);
-        let pixels = 0;
-        for (let at = 0; at < ink.length; at += 4) {
-          const ratio = light(ink, at) / light(ground, at);
-          if (Math.max(ratio, 1 / ratio) >= 3) pixels += 1;
-        }
-
+        const box = { x: x - 3, y: y - 3, width: width + 7, height: height + 7 };
+        const [ink, ground] = pictures.map(colorsIn => colorsIn(box));
+        const count = ink.filter((color, at) => pixels.standOut(color, ground[at])).length;
         const classes = [element.parentElement, element].map(it => it.getAttribute("class") ?? it.localName);
-        return { name: `${classes.join(" > ")} "${element.textContent}"`, pixels };
+        return { name: `${classes.join(" > ")} "${element.textContent}"`, count };
       });
     },
   };
@@ -106,6 +91,7 @@ await withTab(process.env.SITE, async ({ send, run, visit, setScreen, press }) =
   // `names` are some things that have to be there, so that the test can't pass by finding nothing.
   async function check(scene, names) {
     await run(stopTheClock);
+    await run(addPixelTools);
     await run(addRuler);
     for (const size of [{ width: 340, height: 1700 }, { width: 1280, height: 860 }]) {
       const usual = await measureAll(size);
@@ -115,9 +101,9 @@ await withTab(process.env.SITE, async ({ send, run, visit, setScreen, press }) =
         assert.deepEqual(found.map(it => it.name), usual.map(it => it.name));
 
         // A dot, a mark or a figure needs 16 pixels. A theme may thin anything, but not by half.
-        found.forEach(({ name, pixels }, at) => {
-          const needed = Math.max(/\b(dot|sighting|sighted)\b/.test(name) ? 16 : 0, usual[at].pixels / 2);
-          if (pixels < needed) faint.push(`${scene}, ${size.width} px, theme ${theme}: ${name} has ${pixels} of ${needed}`);
+        found.forEach(({ name, count }, at) => {
+          const needed = Math.max(/\b(dot|sighting|sighted)\b/.test(name) ? 16 : 0, usual[at].count / 2);
+          if (count < needed) faint.push(`${scene}, ${size.width} px, theme ${theme}: ${name} has ${count} of ${needed}`);
         });
       }
     }
@@ -130,12 +116,15 @@ await withTab(process.env.SITE, async ({ send, run, visit, setScreen, press }) =
 
   await visit("/?lesson=7");
   await press("muffin");
+
+  // With the clock stopped before the last word, he can't set off.
   await run(stopTheClock);
   await press("sofa", "if it has a U");
   assert.equal(await run(() => document.querySelectorAll(".test-square:not(.passed)").length), 5);
   await check("before he hops", ["test-word", "key > dot", "marked", "tally", "faint-stars"]);
 
-  await visit("/?lesson=7&again");
+  // Opening the lesson again keeps its squares, and gives the page a clock that runs.
+  await visit("/?lesson=7");
   await press("if it has a U", "Telescope", "List", "Hint");
   while (!(await run(hasHopped))) await sleep(100);
   await check("after he hops", ["caption", "hinted", "if it has a U", `"−119"`, `"+293"`]);
