@@ -29,7 +29,7 @@ function findChromium() {
 }
 
 // Gives a function that sends one command down Chromium's pipe, and waits for its result.
-function connect(chromium) {
+function connect(chromium, exited) {
   const waiting = new Map();
   let lastId = 0, unread = "";
   chromium.stdio[4].setEncoding("utf8").on("data", text => {
@@ -38,12 +38,36 @@ function connect(chromium) {
     for (const reply of messages.map(message => JSON.parse(message))) waiting.get(reply.id)?.(reply);
   });
 
+  // Once Chromium has gone, every command fails with this, and not with a broken pipe.
+  const stopped = exited.then(() => ({ error: { message: "Chromium stopped" } }));
+  for (const pipe of chromium.stdio.slice(3)) pipe.on("error", () => {});
+
   return async (method, params, sessionId) => {
     const id = ++lastId;
     chromium.stdio[3].write(JSON.stringify({ id, method, params, sessionId }) + "\0");
-    const { result, error } = await new Promise(resolve => waiting.set(id, resolve));
+    const { result, error } = await Promise.race([new Promise(resolve => waiting.set(id, resolve)), stopped]);
     if (error) throw new Error(`${method}: ${error.message}`);
     return result;
+  };
+}
+
+// Starts Chromium, which is stopped if it runs for five minutes.
+function launch(program, profile) {
+  // Its sandbox won't start in a container, and it opens nothing but our own page. It has a group of
+  // processes to itself, so that they can all be killed at once.
+  const flags = ["--headless", "--no-sandbox", "--remote-debugging-pipe", `--user-data-dir=${profile}`];
+  const stdio = ["ignore", "ignore", "ignore", "pipe", "pipe"];
+  const chromium = spawn(program, flags, { stdio, detached: true, timeout: 300_000 });
+  const exited = once(chromium, "exit");
+  const command = connect(chromium, exited);
+  return {
+    command,
+    async kill() {
+      process.kill(-chromium.pid, "SIGKILL");
+      await exited;
+    },
+    // It may go before it answers.
+    close: () => Promise.allSettled([command("Browser.close"), exited]),
   };
 }
 
@@ -96,38 +120,27 @@ async function openTab(command, origin) {
   return { send, run, visit, setScreen, press };
 }
 
-// Calls each of `sessions` in turn with a tab, and cleans up after them. They share a profile, and
-// between them Chromium is killed, as in a crash. It's also stopped if one takes too long.
-export async function withTab(site, ...sessions) {
+// Calls `steps` with a browser that has a new profile, and cleans up afterward.
+export async function withBrowser(site, steps) {
   const program = findChromium();
   const [server, profile] = [await serve(site), await mkdtemp(join(tmpdir(), "hopscotch-"))];
-
-  async function runSession(steps, isLast) {
-    // Its sandbox won't start in a container, and it opens nothing but our own page. It has a group
-    // of processes to itself, so that they can all be killed at once.
-    const flags = ["--headless", "--no-sandbox", "--remote-debugging-pipe"];
-    const chromium = spawn(program, [...flags, `--user-data-dir=${profile}`], {
-      stdio: ["ignore", "ignore", "ignore", "pipe", "pipe"],
-      detached: true,
-      timeout: 300_000,
-    });
-    const exited = once(chromium, "exit");
-    const command = connect(chromium);
-    const played = openTab(command, `http://127.0.0.1:${server.address().port}`).then(steps);
-    let isKilled = false;
-    try {
-      await Promise.race([played, exited.then(() => Promise.reject(new Error("Chromium stopped")))]);
-      if (!isLast) isKilled = process.kill(-chromium.pid, "SIGKILL");
-    } finally {
-      if (!isKilled) command("Browser.close");
-      await exited;
-    }
-  }
-
+  let chromium = launch(program, profile);
   try {
-    for (const [at, steps] of sessions.entries()) await runSession(steps, at === sessions.length - 1);
+    await steps({
+      openTab: () => openTab(chromium.command, `http://127.0.0.1:${server.address().port}`),
+
+      // It comes back with only what it had written to its profile on disk.
+      async crashAndRestart() {
+        await chromium.kill();
+        chromium = launch(program, profile);
+      },
+    });
   } finally {
+    await chromium.close();
     server.close();
     await rm(profile, { recursive: true, force: true, maxRetries: 5 });
   }
 }
+
+// The same, for steps that need just one tab.
+export const withTab = (site, steps) => withBrowser(site, async browser => steps(await browser.openTab()));

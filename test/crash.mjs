@@ -2,7 +2,7 @@
 // Kills Chromium after a win, which it won't yet have written to its local storage on disk.
 import assert from "node:assert/strict";
 import { setTimeout as sleep } from "node:timers/promises";
-import { withTab } from "./chromium.mjs";
+import { withBrowser } from "./chromium.mjs";
 
 // This runs in the page.
 function shown() {
@@ -17,22 +17,37 @@ function shown() {
 
 const win = { squares: ["banana", "acorn"], best: ["· Your best: 2 words"], rosettes: 1, notices: [] };
 
-async function winAndWait({ visit, press }, seconds) {
+// Chromium writes the first word within seconds, and then holds the second back for up to a minute.
+async function winSlowly(browser) {
+  const { visit, press } = await browser.openTab();
   await visit("/?lesson=1");
   await press("banana");
   await sleep(7000);
   await press("acorn");
-  await sleep(seconds * 1000);
 }
 
-async function expectTheWin({ visit, run }) {
+// What a crash took comes back a moment after the page opens.
+async function expectTheWin(browser) {
+  const { visit, run } = await browser.openTab();
   await visit("/?lesson=1");
   await sleep(4000);
   assert.deepEqual(await run(shown), win);
 }
 
-// In the second of these, it crashes again soon after the win has come back.
-await Promise.all([
-  withTab(process.env.SITE, tab => winAndWait(tab, 20), expectTheWin),
-  withTab(process.env.SITE, tab => winAndWait(tab, 5), expectTheWin, expectTheWin),
-]);
+async function crashLongAfterAWin(browser) {
+  await winSlowly(browser);
+  await sleep(20_000);
+  await browser.crashAndRestart();
+  await expectTheWin(browser);
+}
+
+async function crashSoonAfterAWinAndAgain(browser) {
+  await winSlowly(browser);
+  await sleep(5000);
+  await browser.crashAndRestart();
+  await expectTheWin(browser);
+  await browser.crashAndRestart();
+  await expectTheWin(browser);
+}
+
+await Promise.all([crashLongAfterAWin, crashSoonAfterAWinAndAgain].map(steps => withBrowser(process.env.SITE, steps)));
