@@ -2,23 +2,22 @@
 import ./misunderstandings { Misunderstanding }
 import ./words { Word }
 
-// `left` has the misunderstandings that are left, in the order that he thinks of them. `lit` has
-// their places among all `total`, and `falling` has the places of those that the last word put out.
-pub data Stars { total: Size, left: List<Misunderstanding>, lit: List<Int>, falling: List<Int> }
+// A star goes by its place among all `total`, which are in the order that he thinks of them. `lit`
+// has those that are left, and `falling` those that the last word put out.
+pub data Stars { total: Size, lit: List<Int>, falling: List<Int> }
 
 pub fn Stars.new(all: [Misunderstanding], chalked: [Word]) -> Stars {
-  claim result.left == all.filter(it => it.survives(chalked))
+  claim every place, it in all { result.lit.has(place) == it.survives(chalked) }
 
   all_but_last = chalked[..max(chalked.size - 1, 0)]
-  var left = List<Misunderstanding>(), lit = List<Int>(), falling = List<Int>()
+  var lit = List<Int>(), falling = List<Int>()
   for place, it in all {
     if it.survives(chalked) {
-      left.push(it)
       lit.push(place)
     } else if it.survives(all_but_last) {
       falling.push(place)
     }
   }
 
-  Stars { total: all.size, left, lit, falling }
+  Stars { total: all.size, lit, falling }
 }

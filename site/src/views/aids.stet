@@ -8,7 +8,7 @@ import ../rules/topic { Topic }
 import ../rules/words { Word }
 import ./telescope { SparesButton, TelescopeButton, telescope_state }
 
-pub helper hint_state(topic: Topic, all: [Misunderstanding]) {
+pub helper hint_state(topic: Topic, all: List<Misunderstanding>) {
   live slate = progress.slate_of(topic.secret)
 
   // A hint is for the squares as they were when it was asked for. If they come back unhelped, it

@@ -29,7 +29,9 @@ pub view Classroom(topic: Topic, number: Int? = none, children: view()) {
   live turn = if @last_turn is some(last) and last.is_latest_on(@slate) { last } else { none }
 
   var is_list_open = false
-  live lists = list_state(@stars.left)
+
+  // These take the misunderstandings as a List, since a helper would copy a slice on every move.
+  live lists = list_state(@misunderstandings, @stars)
   live hints = hint_state(topic, @misunderstandings)
   live telescope = telescope_state(topic.secret, @misunderstandings, @court.words)
 
@@ -94,7 +96,7 @@ pub view Classroom(topic: Topic, number: Int? = none, children: view()) {
           is_helped={@slate.is_helped}
           on.rub_out_spares={rub_out_spares()}
         >
-          <PhoneExtras left_count={@stars.left.size} is_list_open={edit @is_list_open}/>
+          <PhoneExtras left_count={@stars.lit.size} is_list_open={edit @is_list_open}/>
         </Aids>
       </aside>
     </div>

@@ -6,10 +6,10 @@ import ../rules/rule { Rule }
 import ../rules/stars { Stars }
 
 // Which list is chosen, what's picked from it, and which words that marks.
-pub helper list_state(left: [Misunderstanding]) {
+pub helper list_state(all: List<Misunderstanding>, stars: Stars) {
   pub var listing = Listing.next
   pub var picked = Set<Rule>()
-  pub live listed = @listing.from(left)
+  pub live listed = @listing.from(stars.lit.map(place => all[place]))
 
   // A pick counts only while the notebook lists it, since nothing else explains or clears its
   // marks.
@@ -25,12 +25,12 @@ pub helper list_state(left: [Misunderstanding]) {
 
 pub view Notebook(stars: Stars, lists: list_state) {
   // His guess isn't up his sleeve, but it may be among the hardest.
-  live unlisted = stars.left.size - lists.listed.size - if lists.listing == :next { 1 } else { 0 }
+  live unlisted = stars.lit.size - lists.listed.size - if lists.listing == :next { 1 } else { 0 }
   live is_hopeless = lists.marked.is_empty() and not lists.listed_picks.is_empty()
 
   <section class="notebook" aria-label="Misunderstandings">
     <h2>
-      <strong>{stars.left.size.with_commas()}</strong>
+      <strong>{stars.lit.size.with_commas()}</strong>
       " of {stars.total.with_noun("misunderstanding", "misunderstandings")} left"
     </h2>
     <p class="note">"Each is a star. Put them all out, and it will dawn on him."</p>

@@ -46,7 +46,7 @@ pub view Scene(lesson: Lesson, turn: Turn?, stars: Stars) {
   }
 
   <section class="scene" aria-label="The visitor">
-    <Backdrop daylight={daylight(stars.left.size, stars.total)}/>
+    <Backdrop daylight={daylight(stars.lit.size, stars.total)}/>
     <div class="stage">
       <div class="street">
         <Starfield stars={stars} word_count={lesson.examples.size}/>

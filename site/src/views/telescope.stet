@@ -6,7 +6,7 @@ import ../rules/rule { Rule }
 import ../rules/telescope { Sightings, sighting_of }
 import ../rules/words { Word }
 
-pub helper telescope_state(secret: Rule, all: [Misunderstanding], chalked: [Word]) {
+pub helper telescope_state(secret: Rule, all: List<Misunderstanding>, chalked: [Word]) {
   var is_on = false
 
   // This is none just when the telescope is off.
